@@ -1,0 +1,20 @@
+# Notes
+
+## Open questions about the spec
+- **Is a fish of the same species a tankmate?** Taken as yes, the safer reading. A species that eats
+  fish of its own adult size may be kept singly, but two of them are rejected.
+- **What does a tank description hold?** Taken as its floor area and, if the user wishes, the
+  temperature, pH and hardness that it can be kept at. Volume and filtration aren't rules.
+- **Does "passes", after a species is removed from a conflict, mean every rule or just the broken
+  one?** Taken as every rule. A species is removed with all its fish, and an empty tank passes.
+- **Does "the verdict" that reordering never changes include the conflict shown?** Taken as yes.
+
+## Rules that must always hold
+1. A plan passes exactly when one set of water conditions suits everyone, every shoal is big enough,
+   the territories fit on the floor together, and nobody can eat a tankmate.
+2. The water that I'm told to keep suits the tank and every fish in it.
+3. A rejection names fish that I asked for, in the numbers that I asked for, and they break the
+   named rule with nobody else in the tank.
+4. A rejection blames no bystander: without any one of the species named, the rest of them pass.
+5. Reordering my proposal never changes the verdict.
+6. Every fish that I ask for is counted. A name that isn't in the table is an error, never skipped.
