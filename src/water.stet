@@ -1,0 +1,59 @@
+// Water conditions, as the ranges that a fish tolerates or a tank can be kept at.
+
+// Exact, so that two ranges that meet at pH 6.8 really do meet.
+pub type Reading = Decimal(2)
+
+// Both ends are included.
+pub data Range { min: Reading, max: Reading } where min <= max, "the minimum is above the maximum"
+
+pub type PhRange = Range where 0 <= it.min and it.max <= 14, "must be from 0 to 14"
+pub type HardnessRange = Range where 0 <= it.min, "can't be negative"
+
+pub type Condition = temperature | ph | hardness
+
+const lowest = Reading.units(Int.min_value())
+const highest = Reading.units(Int.max_value())
+
+// Temperature is in °C and hardness in dGH. A condition that's left out has no limit.
+pub data Water {
+  temperature: Range = Range { min: lowest, max: highest },
+  ph: PhRange = Range { min: 0, max: 14 },
+  hardness: HardnessRange = Range { min: 0, max: highest },
+}
+
+pub fn Water.range(self, condition: Condition) -> Range {
+  match condition {
+    :temperature => @temperature
+    :ph => @ph
+    :hardness => @hardness
+  }
+}
+
+pub spec fn Range.has(self, reading: Reading) -> Bool { @min <= reading <= @max }
+
+// Returns the readings that are in both ranges, or none if there aren't any.
+pub fn Range.overlap(self, other: Range) -> Range? {
+  claim every reading: Reading {
+    (result is some(both) and both.has(reading)) == (@has(reading) and other.has(reading))
+  }
+
+  low = max(@min, other.min)
+  high = min(@max, other.max)
+  if low <= high { Range { min: low, max: high } } else { none }
+}
+
+// Returns the first condition on which the two can't agree, or none if some water suits both.
+pub fn Water.clash(self, other: Water) -> Condition? {
+  Condition.all.first_where(condition => @range(condition).overlap(other.range(condition)) is none)
+}
+
+// Returns the water that suits both, or none if they clash.
+pub fn Water.overlap(self, other: Water) -> Water? {
+  claim (result is none) == (@clash(other) is not none)
+
+  Water {
+    temperature: try @temperature.overlap(other.temperature),
+    ph: try @ph.overlap(other.ph),
+    hardness: try @hardness.overlap(other.hardness),
+  }
+}
