@@ -1,4 +1,4 @@
-fn range(min: Reading, max: Reading) -> Range { Range { min, max } }
+import ./samples { range }
 
 test "ranges that only touch still share one reading" {
   expect range(6, 6.8).overlap(range(6.8, 8)) == range(6.8, 6.8)

@@ -1,0 +1,44 @@
+// What the user's table says about each species.
+import unicode
+import ./water { Water }
+
+pub type Name = Text where not unicode.trim(it).is_empty(), "can't be blank"
+pub type HeadCount = Int where it >= 1
+
+pub type Centimeters = Decimal(2)
+pub type SquareCentimeters = Decimal(2)
+
+pub type Length = Centimeters where it >= 0, "can't be negative"
+pub type BodyLength = Centimeters where it > 0, "must be more than 0"
+pub type Area = SquareCentimeters where it >= 0, "can't be negative"
+
+pub data Species {
+  name: Name,
+  water: Water,
+  min_shoal: HeadCount,
+  territory: Area,  // for each fish
+  adult_size: BodyLength,
+  largest_prey: Length,  // 0 if it eats no fish
+}
+
+// The species in the order that they were added, by their names' keys.
+pub type SpeciesTable { pub readonly by_key: Map<Text, Species> = Map() }
+  claim every key, species in @by_key { key == key_of(species.name) }
+
+pub data DuplicateSpecies { name: Text }
+
+// Two names mean the same species if they differ only in case or in the spaces around them.
+pub fn key_of(name: Str) -> Text { unicode.name_key(name) }
+
+pub fn SpeciesTable.new(rows: [Species] = []) -> SpeciesTable {
+  var known = SpeciesTable {}
+  for species in rows { known.add(species) }
+  known
+}
+
+// A second row for a name is refused, since keeping either one would be a guess.
+pub fn SpeciesTable.add(edit self, take species: Species) {
+  key = key_of(species.name)
+  if @by_key.has(key) { fail DuplicateSpecies { name: species.name } }
+  @by_key[key] = species
+}
