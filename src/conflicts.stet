@@ -1,6 +1,10 @@
-// Finds conflicts that have no bystanders.
+// Finds conflicts that have no bystanders. A set only counts if it passes every rule once any
+// member is gone, so the searches go from small sets to large, and each relies on the earlier ones
+// having found nothing.
 import ./plans { Group }
-import ./rules { Conflict, Rule, Tank, empty_tank_passes, explains, obeys, passes, suits }
+import ./rules {
+  Conflict, Rule, Tank, empty_tank_passes, explains, obeys, passes, suits, threatens,
+}
 import ./water { Condition }
 
 // In hundredths of a square centimeter. The product of two Ints always fits in an i128.
@@ -43,6 +47,62 @@ pub fn lone_conflict(tank: Tank, groups: [Group]) -> Conflict? {
   proof empty_tank_passes(tank)
   for group in groups {
     if rule_broken_alone(tank, group) is some(rule) { return Conflict { rule, groups: [group] } }
+  }
+
+  none
+}
+
+pub spec fn each_passes_alone(tank: Tank, groups: [Group]) -> Bool {
+  groups.all_distinct(group => group.species.name)
+    and every group in groups { passes(tank, [group]) }
+}
+
+// Finds two species that tolerate no common reading. Ranges that overlap two by two all share a
+// reading, so a water conflict never needs a third species.
+pub fn water_conflict(tank: Tank, groups: [Group], condition: Condition) -> Conflict? {
+  proved require each_passes_alone(tank, groups)
+  claim if result is some(conflict) {
+    explains(conflict, tank, groups)
+  } else {
+    obeys(tank, groups, :water(condition))
+  }
+
+  proof empty_tank_passes(tank)
+  lowest = try groups.min_by(group => group.species.water.range(condition).max)
+  highest = try groups.max_by(group => group.species.water.range(condition).min)
+  if lowest.species.water.range(condition).max < highest.species.water.range(condition).min {
+    return Conflict { rule: :water(condition), groups: [lowest, highest] }
+  }
+
+  prove suits(
+    tank,
+    groups,
+    condition,
+    max(tank.water.range(condition).min, highest.species.water.range(condition).min),
+  )
+  none
+}
+
+// Finds an eater and its prey, in that order. Whoever can eat any fish can eat the smallest species
+// too, so only the pairs that include the smallest have to be tried.
+pub fn predation_conflict(tank: Tank, groups: [Group]) -> Conflict? {
+  proved require each_passes_alone(tank, groups)
+  claim if result is some(conflict) {
+    explains(conflict, tank, groups) and conflict.groups is [eater, prey] and threatens(eater, prey)
+  } else {
+    obeys(tank, groups, :predation)
+  }
+
+  smallest = try groups.min_by(group => group.species.adult_size)
+  for other in groups {
+    if other.species.name == smallest.species.name { continue }
+    if can_eat(other, smallest) {
+      return Conflict { rule: :predation, groups: [other, smallest] }
+    }
+
+    if can_eat(smallest, other) {
+      return Conflict { rule: :predation, groups: [smallest, other] }
+    }
   }
 
   none

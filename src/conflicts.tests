@@ -1,6 +1,6 @@
 import ./samples { easygoing, range }
-import ./species { HeadCount, Species }
-import ./water { Water }
+import ./species { BodyLength, HeadCount, Length, Name, Species }
+import ./water { Reading, Water }
 
 const medium = Tank { floor: 1000 }
 
@@ -38,4 +38,35 @@ test "a species has to tolerate some water that the tank can offer" {
     is none
   expect broken_alone(Tank { ..medium, water: Water { temperature: range(18, 22) } }, discus, 1)
     == :water(:temperature)
+}
+
+fn tolerating(name: Name, min_ph: Reading, max_ph: Reading) -> Group {
+  group(Species { ..easygoing(name), water: Water { ph: range(min_ph, max_ph) } })
+}
+
+test "a species that overlaps both sides isn't blamed for a water conflict" {
+  (acid, middle, alkaline) =
+    (tolerating("A", 5, 6.5), tolerating("B", 6, 8), tolerating("C", 7.5, 9))
+  expect water_conflict(medium, [alkaline, middle, acid], :ph)
+    == Conflict { rule: :water(:ph), groups: [acid, alkaline] }
+  expect water_conflict(medium, [alkaline, middle, acid], :hardness) is none
+  expect water_conflict(medium, [acid, middle, tolerating("C", 6.5, 9)], :ph) is none
+}
+
+fn sized(name: Name, adult_size: BodyLength, largest_prey: Length) -> Group {
+  group(Species { ..easygoing(name), adult_size, largest_prey })
+}
+
+test "a fish is eaten if it's no larger than the eater's largest prey" {
+  angel = sized("Angel", 15, 3.5)
+  expect predation_conflict(medium, [sized("Neon", 3.5, 0), sized("Cory", 6, 0), angel])
+    == Conflict { rule: :predation, groups: [angel, sized("Neon", 3.5, 0)] }
+  expect predation_conflict(medium, [sized("Neon", 3.51, 0), angel]) is none
+}
+
+test "the smallest fish can be the eater" {
+  gulper = sized("Gulper", 10, 12)
+  expect predation_conflict(medium, [sized("Barb", 12, 0), gulper])
+    == Conflict { rule: :predation, groups: [gulper, sized("Barb", 12, 0)] }
+  expect predation_conflict(medium, [sized("Barb", 13, 0), gulper]) is none
 }
