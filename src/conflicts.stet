@@ -1,11 +1,14 @@
 // Finds conflicts that have no bystanders. A set only counts if it passes every rule once any
 // member is gone, so the searches go from small sets to large, and each relies on the earlier ones
 // having found nothing.
+part proofs/conflicts
+
 import ./plans { Group }
 import ./rules {
-  Conflict, Rule, Tank, empty_tank_passes, explains, obeys, passes, suits, threatens,
+  Conflict, Rule, Tank, floor_defended, empty_tank_passes, explains, obeys, passes, suits,
+  threatens,
 }
-import ./water { Condition }
+import ./water { Condition, Reading }
 
 // In hundredths of a square centimeter. The product of two Ints always fits in an i128.
 pub fn floor_needed(group: Group) -> i128 {
@@ -102,6 +105,40 @@ pub fn predation_conflict(tank: Tank, groups: [Group]) -> Conflict? {
 
     if can_eat(smallest, other) {
       return Conflict { rule: :predation, groups: [smallest, other] }
+    }
+  }
+
+  none
+}
+
+pub spec fn passes_but_for_floor(tank: Tank, groups: [Group]) -> Bool {
+  (every condition: Condition { obeys(tank, groups, :water(condition)) })
+    and obeys(tank, groups, :shoal)
+    and obeys(tank, groups, :predation)
+}
+
+// Finds species whose territories don't fit together. It takes the greediest first and stops as
+// soon as the floor overflows. The rest fit without the last one, and each of the others frees at
+// least as much.
+pub fn territory_conflict(tank: Tank, groups: [Group]) -> Conflict? {
+  proved require each_passes_alone(tank, groups), passes_but_for_floor(tank, groups)
+  claim if result is some(conflict) {
+    explains(conflict, tank, groups)
+  } else {
+    obeys(tank, groups, :territory)
+  }
+
+  greediest_first = groups.sorted_by(group => -floor_needed(group))
+  var free = i128(tank.floor.units)
+  for at, group in greediest_first {
+    invariant free >= 0 and free == tank.floor.units - floor_defended(greediest_first[..at])
+
+    free -= floor_needed(group)
+    if free < 0 {
+      members = greediest_first[..at + 1]
+      proof fewer_still_get_along(tank, groups, members)
+      proof overflow_has_no_bystanders(tank, members)
+      return Conflict { rule: :territory, groups: members }
     }
   }
 

@@ -1,5 +1,5 @@
 import ./samples { easygoing, range }
-import ./species { BodyLength, HeadCount, Length, Name, Species }
+import ./species { Area, BodyLength, HeadCount, Length, Name, Species }
 import ./water { Reading, Water }
 
 const medium = Tank { floor: 1000 }
@@ -69,4 +69,23 @@ test "the smallest fish can be the eater" {
   expect predation_conflict(medium, [sized("Barb", 12, 0), gulper])
     == Conflict { rule: :predation, groups: [gulper, sized("Barb", 12, 0)] }
   expect predation_conflict(medium, [sized("Barb", 13, 0), gulper]) is none
+}
+
+fn defending(name: Name, territory: Area, count: HeadCount = 1) -> Group {
+  group(Species { ..easygoing(name), territory }, count)
+}
+
+test "territories may fill the floor exactly" {
+  expect territory_conflict(medium, [defending("A", 200, 3), defending("B", 400)]) is none
+}
+
+test "a small territory isn't blamed when the large ones overflow without it" {
+  (small, middling, large) = (defending("A", 10), defending("B", 250, 2), defending("C", 600))
+  expect territory_conflict(medium, [small, middling, large])
+    == Conflict { rule: :territory, groups: [large, middling] }
+}
+
+test "a territory conflict can need every species" {
+  groups = [defending("A", 300), defending("B", 300), defending("C", 300), defending("D", 100.01)]
+  expect territory_conflict(medium, groups) == Conflict { rule: :territory, groups }
 }
