@@ -1,11 +1,13 @@
 // The stocking rules, stated as plainly as the spec states them. The spec functions here are only
 // for claims: the code that applies the rules is in conflicts.stet, and shares none of them.
+import json { Json }
 import ./plans { Group }
 import ./species { Area }
 import ./water { Condition, Reading, Water }
 
 // `water` is what the tank can be kept at.
 pub data Tank { floor: Area, water: Water = Water {} }
+Tank is Json { floor as "floor_cm2" }
 
 pub type Rule = water(Condition) | shoal | territory | predation
 

@@ -30,8 +30,10 @@ pub data DuplicateSpecies { name: Text }
 // Two names mean the same species if they differ only in case or in the spaces around them.
 pub fn key_of(name: Str) -> Text { unicode.name_key(name) }
 
-pub fn SpeciesTable.new(rows: [Species] = []) -> SpeciesTable {
-  var known = SpeciesTable {}
+pub fn SpeciesTable.empty() -> SpeciesTable { SpeciesTable {} }
+
+pub fn SpeciesTable.new(rows: [Species]) -> SpeciesTable {
+  var known = SpeciesTable.empty()
   for species in rows { known.add(species) }
   known
 }

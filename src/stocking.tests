@@ -5,7 +5,7 @@ import ./samples { easygoing, range }
 import ./species { Centimeters, Species, SquareCentimeters }
 
 test "an empty tank passes" (tank: Tank) {
-  expect check(tank, SpeciesTable(), []) == :accepted(tank.water)
+  expect check(tank, SpeciesTable.empty(), []) == :accepted(tank.water)
 }
 
 test "a plan that passes comes with the water that suits the tank and everyone in it" {

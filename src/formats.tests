@@ -1,0 +1,98 @@
+import ./samples { range }
+
+const header = "name,temp_min,temp_max,ph_min,ph_max,hardness_min,hardness_max,"
+  + "min_shoal,territory_cm2,adult_cm,largest_prey_cm\n"
+
+fn complaint<T>(read: fn() -> T fails FormatError) -> Text {
+  _ = read() catch e { return e.message }
+  "none"
+}
+
+test "a tank needs only its floor" {
+  expect read_tank(`{"floor_cm2": 1800.5}`) == Tank { floor: 1800.5 }
+  expect read_tank(`{"floor_cm2": 1, "water": {"ph": {"min": 6.8, "max": 8}}}`)
+    == Tank { floor: 1, water: Water { ph: range(6.8, 8) } }
+}
+
+test "mistakes in a tank" {
+  (text, message) = each(
+    (`{}`, `"floor_cm2": is needed`),
+    (`{"floor_cm2": -1}`, `"floor_cm2": can't be negative`),
+    (`{"floor_cm2": 1, "water": {"temp": {"min": 1, "max": 2}}}`, "Did you mean temperature?"),
+    (`{"floor_cm2": 1, "water": {"ph": {"min": 8, "max": 7}}}`, "the minimum is above the maximum"),
+    (`{"floor_cm2": 1, "water": {"ph": {"min": 6, "max": 75}}}`, "must be from 0 to 14"),
+  )
+  expect complaint(() => read_tank(text)).ends_with(message)
+}
+
+test "each column of the species table goes to its own field" {
+  expect read_species(header + "Ram,26,30.5,5,7,1,10,2,600,7,1.5\n").by_key.values() == [
+    Species {
+      name: "Ram",
+      water: Water { temperature: range(26, 30.5), ph: range(5, 7), hardness: range(1, 10) },
+      min_shoal: 2,
+      territory: 600,
+      adult_size: 7,
+      largest_prey: 1.5,
+    },
+  ]
+}
+
+test "mistakes in a species table" {
+  (row, message) = each(
+    (" ,20,26,6,7,1,10,6,0,3,0", "name: can't be blank"),
+    ("Neon,27,26,6,7,1,10,6,0,3,0", "temp_min is above temp_max"),
+    ("Neon,20,26,8,7,1,10,6,0,3,0", "ph_min is above ph_max"),
+    ("Neon,20,26,6,70,1,10,6,0,3,0", "pH must be from 0 to 14"),
+    ("Neon,20,26,6.125,7,1,10,6,0,3,0", "ph_min: must be a number with at most 2 decimal places"),
+    ("Neon,20,26,6,7,11,10,6,0,3,0", "hardness_min is above hardness_max"),
+    ("Neon,20,26,6,7,-1,10,6,0,3,0", "hardness can't be negative"),
+    ("Neon,20,26,6,7,1,10,0,0,3,0", "min_shoal: must be at least 1"),
+    ("Neon,20,26,6,7,1,10,6,-1,3,0", "territory_cm2: can't be negative"),
+    ("Neon,20,26,6,7,1,10,6,0,0,0", "adult_cm: must be more than 0"),
+    (
+      "Neon,20,26,6,7,1,10,6,0,3,",
+      "largest_prey_cm: is empty, but must be a number with at most 2 decimal places",
+    ),
+    ("Neon,20,26,6,7,1,10,6,0,3", "a row has a different number of cells than the header"),
+    ("RAM,20,26,6,7,1,10,6,0,3,0", "\"RAM\" is listed again"),
+  )
+  text = header + "Ram,26,30,5,7,1,10,2,600,7,0\n" + row
+  expect complaint(() => read_species(text)) == "{message}, on line 3"
+}
+
+test "a proposal may be laid out as a spreadsheet would save it" {
+  text =
+    "\u{feff}Count, Species,Note\r\n6, Neon tetra ,\r\n,,\r\n\r\n2,\"Pleco, bristlenose\",shy\r\n"
+  expect read_proposal(text) == [
+    Request { species: "Neon tetra", count: 6 },
+    Request { species: "Pleco, bristlenose", count: 2 },
+  ]
+}
+
+test "a proposal with no header isn't taken for an empty one" {
+  expect complaint(() => read_proposal(each("", "Guppy,6")))
+    == "the header has no column \"species\""
+  expect read_proposal("species,count\n").is_empty()
+}
+
+test "a head count is a whole number of at least 1" {
+  expect complaint(() => read_proposal("species,count\nGuppy,{each(0, -3)}"))
+    == "count: must be at least 1, on line 2"
+  expect complaint(() => read_proposal("species,count\nGuppy,1.5"))
+    == "count: must be a whole number, on line 2"
+}
+
+test "damaged text is read or refused, and never panics" (position: u16, new_byte: u8?) {
+  var bytes = copy each(
+    header + "Ram,26,30.5,5,7,1,10,2,600,7,1.5\n",
+    "species,count\n\"Ram\",2\n",
+    `{"floor_cm2": 1, "water": {"hardness": {"min": 6.8, "max": 8}}}`,
+  ).bytes
+  at = Int(position) % bytes.size
+  if new_byte is some(byte) { bytes[at] = byte } else { bytes.truncate(at) }
+  text = bytes.utf8_lossy()
+  _ = complaint(() => read_species(text))
+  _ = complaint(() => read_proposal(text))
+  _ = complaint(() => read_tank(text))
+}
