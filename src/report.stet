@@ -1,0 +1,102 @@
+// Puts a verdict into words that shop staff can pass on to a customer.
+import printf
+import ./conflicts { floor_needed }
+import ./plans { Group }
+import ./rules { Conflict, Rule, Tank }
+import ./stocking { Verdict }
+import ./water { Condition, Range, Water }
+
+// `verdict` has to be one that was given for this tank.
+pub fn describe(tank: Tank, verdict: Verdict) -> Text {
+  lines = match verdict {
+    :accepted(water) => accepted_lines(water)
+    :rejected(conflict) => rejected_lines(tank, conflict)
+  }
+
+  // Names come from the user's table, and mustn't be able to add a line or steer a terminal.
+  lines.map(line => printf.replace_control_chars(line) + "\n").join("")
+}
+
+fn accepted_lines(water: Water) -> List<Text> {
+  ["PASS: these fish can share the tank."]
+    + Condition.all.map(condition => "  {label(condition)}: {range_text(water, condition)}")
+}
+
+fn rejected_lines(tank: Tank, conflict: Conflict) -> List<Text> {
+  groups = conflict.groups
+  var lines: List<Text> = ["FAIL: {rule_name(conflict.rule)}"]
+  for at, group in groups {
+    species = group.species
+    fact = match conflict.rule {
+      :water(condition) => "needs {label(condition)} {range_text(species.water, condition)}"
+      :shoal => "needs a shoal of at least {species.min_shoal}"
+      :territory =>
+        "defends {area(species.territory.units)} each, {area(floor_needed(group))} in all"
+      :predation => predation_fact(group, is_eater: at == 0, is_prey: at == groups.size - 1)
+    }
+
+    lines.push("  {species.name} ({group.count} fish): {fact}")
+  }
+
+  lines.push(summary(tank, conflict))
+  if groups.size > 1 {
+    lines.push("Remove any one of these species, and the rest of this list passes.")
+  }
+
+  lines
+}
+
+fn predation_fact(group: Group, is_eater: Bool, is_prey: Bool) -> Text {
+  eats = "eats fish of up to {number(group.species.largest_prey.units)} cm"
+  grows = "grows to {number(group.species.adult_size.units)} cm"
+  if is_eater and is_prey { "{grows}, and {eats}" } else if is_eater { eats } else { grows }
+}
+
+fn summary(tank: Tank, conflict: Conflict) -> Text {
+  groups = conflict.groups
+  match conflict.rule {
+    :water(condition) if groups.size == 1 => "The tank offers {range_text(tank.water, condition)}."
+    :water(condition) => "No {label(condition)} suits both."
+    :shoal => "The shoal is too small."
+    :territory => "That takes {area(groups.sum(floor_needed))} of floor, and the tank has {area(tank.floor.units)}."
+    :predation if groups is [eater, prey] => "{eater.species.name} can eat {prey.species.name}."
+    :predation => "They can eat each other."
+  }
+}
+
+fn rule_name(rule: Rule) -> Text {
+  match rule {
+    :water(condition) => "water ({label(condition)})"
+    :shoal => "shoal size"
+    :territory => "territory"
+    :predation => "predation"
+  }
+}
+
+table label(condition: Condition) -> Str {
+  :temperature => "temperature"
+  :ph          => "pH"
+  :hardness    => "hardness"
+}
+
+table unit(condition: Condition) -> Str {
+  :temperature => " °C"
+  :ph          => ""
+  :hardness    => " dGH"
+}
+
+fn range_text(water: Water, condition: Condition) -> Text {
+  range = water.range(condition)
+  if range == Water {}.range(condition) { return "any" }
+  if range.min == range.max { return "exactly {number(range.min.units)}{unit(condition)}" }
+  "{number(range.min.units)} to {number(range.max.units)}{unit(condition)}"
+}
+
+fn area(hundredths: i128) -> Text { "{number(hundredths)} cm²" }
+
+// This takes an i128, since the floor that a shoal defends can be more than a Decimal holds.
+fn number(hundredths: i128) -> Text {
+  size = max(hundredths, -hundredths)
+  sign = if hundredths < 0 { "-" } else { "" }
+  "{sign}{size / 100}.{Int(size % 100).zero_pad(2)}".without_trailing_zeros()
+}

@@ -1,0 +1,98 @@
+import ./plans { Request }
+import ./samples { easygoing, range }
+import ./species { HeadCount, Species, SpeciesTable }
+import ./stocking
+import ./water { Reading }
+
+const medium = Tank { floor: 1000 }
+
+fn report_on(stock: [(Species, HeadCount)], tank: Tank = medium) -> Text {
+  known = SpeciesTable(stock.map(((species, _)) => species))
+  proposal = stock.map(((species, count)) => Request { species: species.name, count })
+  describe(tank, stocking.check(tank, known, proposal))
+}
+
+fn liking(name: Str, water: Water) -> Species { Species { ..easygoing(name), water } }
+
+const no_bystanders = "Remove any one of these species, and the rest of this list passes.\n"
+
+test "a pass gives the water to keep" {
+  guppy = liking("Guppy", Water { temperature: range(20, 28.5), ph: range(7, 7) })
+  expect report_on([(guppy, 3)]) == """
+    PASS: these fish can share the tank.
+      temperature: 20 to 28.5 °C
+      pH: exactly 7
+      hardness: any
+
+    """
+}
+
+test "a water conflict gives both ranges" {
+  soft = liking("Ram", Water { hardness: range(1, 8) })
+  hard = Water { hardness: range(10, 25) }
+  expect report_on([(liking("Molly", hard), 3), (soft, 2)]) == """
+    FAIL: water (hardness)
+      Ram (2 fish): needs hardness 1 to 8 dGH
+      Molly (3 fish): needs hardness 10 to 25 dGH
+    No hardness suits both.
+    {no_bystanders}
+    """
+  expect report_on([(soft, 2)], Tank { ..medium, water: hard }) == """
+    FAIL: water (hardness)
+      Ram (2 fish): needs hardness 1 to 8 dGH
+    The tank offers 10 to 25 dGH.
+
+    """
+}
+
+test "a shoal conflict gives the minimum" {
+  expect report_on([(Species { ..easygoing("Neon"), min_shoal: 6 }, 4)]) == """
+    FAIL: shoal size
+      Neon (4 fish): needs a shoal of at least 6
+    The shoal is too small.
+
+    """
+}
+
+test "a territory conflict adds up the floor" {
+  ram = Species { ..easygoing("Ram"), territory: 300.05 }
+  pleco = Species { ..easygoing("Pleco"), territory: 400 }
+  expect report_on([(pleco, 1), (ram, 2)]) == """
+    FAIL: territory
+      Ram (2 fish): defends 300.05 cm² each, 600.1 cm² in all
+      Pleco (1 fish): defends 400 cm² each, 400 cm² in all
+    That takes 1000.1 cm² of floor, and the tank has 1000 cm².
+    {no_bystanders}
+    """
+}
+
+test "a predation conflict says who eats whom" {
+  gulper = Species { ..easygoing("Gulper"), adult_size: 20, largest_prey: 25 }
+  expect report_on([(easygoing("Neon"), 6), (gulper, 1)]) == """
+    FAIL: predation
+      Gulper (1 fish): eats fish of up to 25 cm
+      Neon (6 fish): grows to 5 cm
+    Gulper can eat Neon.
+    {no_bystanders}
+    """
+  expect report_on([(gulper, 2)]) == """
+    FAIL: predation
+      Gulper (2 fish): grows to 20 cm, and eats fish of up to 25 cm
+    They can eat each other.
+
+    """
+}
+
+test "a name can't add a line to the report" {
+  forged = Species { ..easygoing("Neon\nPASS"), min_shoal: 6 }
+  expect report_on([(forged, 1)]).lines().size == 3
+}
+
+test "a number reads back as the same number" (reading: Reading) {
+  expect Reading.read(number(reading.units)) == reading
+}
+
+test "every verdict can be described" (tank: Tank, stock: List<(Species, HeadCount)>) {
+  renamed = List.filled_by(stock.size, at => (Species { ..stock[at].0, name: "{at}" }, stock[at].1))
+  expect report_on(renamed, tank).lines().size >= 3
+}
