@@ -1,46 +1,58 @@
-// program [FILE]
+// stocking TANK SPECIES PROPOSAL
 //
-// Reads the named file, or standard input if there's none, and copies it to standard output.
+// Reads the three files, asks the library for a verdict and prints it.
 import cli
 import io
 import system
+import ./formats { FormatError }
+import ./report
+import ./stocking
 
-// Reads a file, and writes the result.
-data Options { file: cli.File? }
-
-Options is cli.Cli { file as "FILE" }
-
-// The ways that a run can fail. Each one holds the message for the user.
-type Failure = read_failed(Text) | write_failed(Text)
-
-// This keeps the whole input in memory. If it may be large, use the reader's `each_line` instead.
-fn read_input(file: cli.File?) -> List<u8> {
-  reader = if file is some(named) { io.reader(named.path()) } else { io.stdin() }
-  reader.read_all()
+// Checks whether the proposed fish can share a tank. Exits with 0 if they can, and 1 if they can't.
+data Options {
+  tank: cli.File,      // the tank, as JSON
+  species: cli.File,   // the species table, as CSV
+  proposal: cli.File,  // the species and head counts wanted, as CSV
 }
 
-// If you add commands that change saved data, have them all save through one function, and check
-// your rules about that data there (`stet doc PROVE-MORE.change`).
-fn run(options: Options) {
-  input = read_input(options.file) catch e { fail Failure.read_failed("{e}") }
-  io.with_stdout(printer => printer(input)) catch e {
-    fail Failure.write_failed("the output is incomplete: {e.text()}")
+Options is cli.Cli { tank as "TANK", species as "SPECIES", proposal as "PROPOSAL" }
+
+// The ways that a run can end with no verdict. Each holds the message for the user.
+type Failure = bad_input(Text) | output_lost(Text)
+
+fn load<T: Owned>(file: cli.File, parse: fn(Str) -> T fails FormatError) -> T {
+  text = io.read_text(file.path()) catch e { fail Failure.bad_input(e.unquoted()) }
+  parse(text) catch e { fail Failure.bad_input("{file.path()}: {e}") }
+}
+
+// Returns true if the plan passes.
+fn run(options: Options) -> Bool {
+  tank = load(options.tank, formats.read_tank)
+  known = load(options.species, formats.read_species)
+  proposal = load(options.proposal, formats.read_proposal)
+  verdict = stocking.check(tank, known, proposal) catch e {
+    fail Failure.bad_input("{options.proposal.path()}: {e}")
   }
+
+  io.with_stdout(add => add(report.describe(tank, verdict))) catch e {
+    fail Failure.output_lost("the output is incomplete: {e}")
+  }
+
+  verdict is :accepted(_)
 }
 
-// Prints the message on standard error, with any control characters escaped, and returns the code.
 fn report_error(exit_code: u8, message: Str) -> u8 {
-  io.report(exit_code, "program: {system.unquoted_line(message)}")
+  io.report(exit_code, "stocking: {system.unquoted_line(message)}")
 }
 
 fn main() -> u8 {
-  options = cli.read<Options>("program") catch e { return cli.report(e) }
-  run(options) catch failure {
+  options = cli.read<Options>("stocking") catch e { return cli.report(e) }
+  passed = run(options) catch failure {
     return match failure {
-      :read_failed(message) => report_error(2, message)
-      :write_failed(message) => report_error(3, message)
+      :bad_input(message) => report_error(2, message)
+      :output_lost(message) => report_error(3, message)
     }
   }
 
-  0
+  if passed { 0 } else { 1 }
 }

@@ -1,67 +1,70 @@
-// These tests run the real main on a simulated machine. Add your spec's examples here.
-import server/scenarios { CommandResult, check_concurrent, run_command, start_command }
+// These tests run the real main on a simulated machine.
+import server/scenarios { CommandResult, run_command, start_command, write_file }
 
-// Runs a test's commands on a machine that starts with these files.
-fn with_tool(scene: fn()) {
-  scenarios.run(main, autostart: false, files: [("in", "a\nb\n")], scene)
-}
+const tank: [u8] = embed "../examples/tank.json"
+const species: [u8] = embed "../examples/species.csv"
 
-// Commands that may run at the same time on the same files. List every command that writes, and one
-// that reads. The test pauses one command at each of its file operations in turn, and runs the
-// other meanwhile. If two runs never share a file, delete this table and its test.
-table Concurrent | arguments: Str {
-  read           | "in"
-}
-
-test "two commands at once act as if one ran after the other" (
-  first: Concurrent,
-  second: Concurrent,
-) with scenarios {
-  // `busy` lists the messages with which a command refuses to run beside another on purpose.
-  with_tool(() => check_concurrent(first.arguments, second.arguments, busy: ["it's busy"]))
-}
-
-// A test like this one suits a command that writes files. It tries a kill, a power loss and a
-// failing disk at each of the command's file operations, and then runs the command again. `reads`
-// are commands that print the state. Without them, it compares the files.
-//
-//   test "whatever fails, the state is the old one or the new one" with scenarios {
-//     with_tool(() => check_all_or_nothing("append in c", reads: ["show c"]))
-//   }
-
-// The generated input uses only a few words, so that the same word often appears more than once.
-table Word | text: Str {
-  a        | "a"
-  b        | "b"
-  blank    | ""
-}
-
-// Replace this with a model of your spec: work out the answer in a slow and obvious way, and
-// compare the whole output.
-test "matches a simple model" (words: List<Word>, ends_with_newline: Bool) with scenarios {
-  var input = words.map(word => word.text).join("\n")
-  if ends_with_newline { input += "\n" }
-  expected = input  // Compute this from `words`, as the spec describes.
-  with_tool(() => {
-    expect run_command("", input: input) == CommandResult { stdout: expected }
+fn with_shop(scene: fn()) {
+  scenarios.run(main, autostart: false, () => {
+    write_file("tank.json", tank)
+    write_file("species.csv", species)
+    scene()
   })
 }
 
-// Write one line for each case. Keep long output in a file:
-// `const expected: [u8] = embed "../test/a.out"`.
-test "the spec's examples, and each exit code" with scenarios {
-  with_tool(() => {
-    expect run_command("in") == CommandResult { stdout: "a\nb\n" }
-    expect run_command("x")
-      == CommandResult { exit_code: 2, stderr: "program: \"x\": no such file or folder\n" }
-    expect run_command("--help").stdout.contains("usage")
+fn propose(lines: Str) -> CommandResult {
+  write_file("wanted.csv", "species,count\n{lines}")
+  run_command("tank.json species.csv wanted.csv")
+}
+
+fn refusal(message: Str) -> CommandResult {
+  CommandResult { exit_code: 2, stderr: "stocking: {message}\n" }
+}
+
+test "a plan that passes exits with 0" with scenarios {
+  expected = """
+    PASS: these fish can share the tank.
+      temperature: 21 to 27 °C
+      pH: 5 to 7.5
+      hardness: 6 to 12 dGH
+
+    """
+  with_shop(() => {
+    expect propose("neon tetra,4\nNeon Tetra,2") == CommandResult { stdout: expected }
   })
 }
 
-// To choose another code, print with `io.write_stdout`.
+test "a rejected plan exits with 1, and names the same fish in any order" with scenarios {
+  expected = """
+    FAIL: predation
+      Angelfish (2 fish): eats fish of up to 4 cm
+      Neon tetra (8 fish): grows to 3.5 cm
+    Angelfish can eat Neon tetra.
+    Remove any one of these species, and the rest of this list passes.
+
+    """
+  lines = each("Goldfish,1\nNeon tetra,8\nAngelfish,2", "Angelfish,2\nNeon tetra,8\nGoldfish,1")
+  with_shop(() => {
+    expect propose(lines) == CommandResult { exit_code: 1, stdout: expected }
+  })
+}
+
+test "a mistake in the input exits with 2, and names the file" with scenarios {
+  with_shop(() => {
+    expect propose("Neon,6") == refusal("wanted.csv: \"Neon\" isn't in the species table")
+    expect propose("Goldfish,0") == refusal("wanted.csv: count: must be at least 1, on line 2")
+    expect run_command("tank.json wanted.csv species.csv")
+      == refusal("wanted.csv: the header has no column \"name\"")
+    expect run_command("tank.json species.csv x") == refusal("x: no such file or folder")
+    expect run_command("tank.json").exit_code == 2
+    expect run_command("--help").stdout.contains("TANK SPECIES PROPOSAL")
+  })
+}
+
 test "a reader that goes away ends the tool with 141" with scenarios {
-  with_tool(() => {
-    process = start_command("in")
+  with_shop(() => {
+    write_file("wanted.csv", "species,count\n")
+    process = start_command("tank.json species.csv wanted.csv")
     process.close_output()
     expect process.wait_for_exit(1m) == 141
   })
