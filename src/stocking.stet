@@ -28,6 +28,8 @@ pub proof fn verdict_ignores_order(tank: Tank, known: SpeciesTable, a: [Request]
 
 // Use this in place of `check` to try one plan in several tanks.
 pub fn judge(tank: Tank, plan: Plan) -> Verdict {
+  claim never panics
+  claim terminates
   claim (result is :accepted(_)) == passes(tank, plan.groups)
   claim if result is :accepted(water) { is_all_that_suits(water, tank, plan.groups) }
   claim if result is :rejected(conflict) { explains(conflict, tank, plan.groups) }
