@@ -18,3 +18,16 @@
 4. A rejection blames no bystander: without any one of the species named, the rest of them pass.
 5. Reordering my proposal never changes the verdict.
 6. Every fish that I ask for is counted. A name that isn't in the table is an error, never skipped.
+
+## Other rules that a user would notice
+- Of several conflicts, the one shown is the first of: a species that fails on its own, an eater and
+  its prey, two species that can't share water, and the largest territories that overflow the floor.
+  Ties follow the order of the species table.
+- A head count below 1 is an error. A proposal with a header and no rows passes, but a file with no
+  header is an error.
+- A name that's in the species table twice is an error, and so is a mistake in any of its rows, even
+  one that the proposal doesn't use. No cell may be left empty.
+- CSV columns may come in any order and case. Extra columns and blank rows are ignored, but an
+  unknown field in the tank's JSON is an error.
+- A measurement with a third decimal place is an error, and is never rounded.
+- If several names are unknown, the error gives the first.

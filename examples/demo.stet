@@ -1,0 +1,40 @@
+// Uses the library with no files: can an angelfish live with some neon tetras?
+import ../src/plans { Request }
+import ../src/report
+import ../src/rules { Tank }
+import ../src/species { Species, SpeciesTable }
+import ../src/stocking
+import ../src/water { Range, Water }
+
+fn main() {
+  tropical = Water { temperature: Range { min: 24, max: 27 } }
+  known = SpeciesTable([
+    Species {
+      name: "Neon tetra",
+      water: tropical,
+      min_shoal: 6,
+      territory: 0,
+      adult_size: 3.5,
+      largest_prey: 0,
+    },
+    Species {
+      name: "Angelfish",
+      water: tropical,
+      min_shoal: 1,
+      territory: 500,
+      adult_size: 15,
+      largest_prey: 4,
+    },
+  ])
+  tank = Tank { floor: 1800 }
+  proposal = [
+    Request { species: "Neon tetra", count: 8 },
+    Request { species: "Angelfish", count: 1 },
+  ]
+
+  verdict = stocking.check(tank, known, proposal)
+  Console.print(report.describe(tank, verdict).trim_end())
+  if verdict is :rejected(conflict) {
+    Console.print("Leave out {conflict.groups.map(group => group.species.name).join(" or ")}.")
+  }
+}
