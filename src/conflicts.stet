@@ -8,7 +8,7 @@ import ./rules {
   Conflict, Rule, Tank, floor_defended, empty_tank_passes, explains, obeys, passes, suits,
   threatens,
 }
-import ./water { Condition, Reading }
+import ./water { Condition }
 
 // In hundredths of a square centimeter. The product of two Ints always fits in an i128.
 pub fn floor_needed(group: Group) -> i128 {

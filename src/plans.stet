@@ -71,8 +71,8 @@ pub proof fn plan_ignores_order(known: SpeciesTable, a: [Request], b: [Request])
   claim is_readable(known, a) == is_readable(known, b)
   claim if Plan(known, a) returns first and Plan(known, b) returns second { first == second }
 
+  // A plan depends on the proposal only through these sums, which no order changes.
   prove every key: Text { asked_for(a, key) == asked_for(b, key) }
-  prove rows_named(known, a) == rows_named(known, b)
 }
 
 fn head_counts(known: SpeciesTable, proposal: [Request]) -> Map<Text, HeadCount> {

@@ -4,12 +4,6 @@ part of conflicts
 proof fn fewer_still_get_along(tank: Tank, groups: [Group], fewer: [Group]) {
   require passes_but_for_floor(tank, groups), every group in fewer { groups.has(group) }
   claim passes_but_for_floor(tank, fewer)
-
-  prove every condition: Condition {
-    every reading: Reading {
-      if suits(tank, groups, condition, reading) { suits(tank, fewer, condition, reading) }
-    }
-  }
 }
 
 // If the members fit without the last, and it needs the least floor, they fit without any one.
@@ -20,8 +14,5 @@ proof fn overflow_has_no_bystanders(tank: Tank, members: [Group]) {
     floor_needed(member) >= floor_needed(members[members.size - 1])
   }
 
-  claim every at in 0..members.size { passes(tank, members.without(at)) } by {
-    fewer_still_get_along(tank, members, members.without(at))
-    prove floor_defended(members.without(at)) <= tank.floor.units
-  }
+  claim every at in 0..members.size { passes(tank, members.without(at)) }
 }
