@@ -1,4 +1,3 @@
-import arrays
 import random
 import ./rules { Rule }
 import ./samples { easygoing, range }
@@ -96,9 +95,8 @@ fn draw_fish(edit rng: random.Rng) -> Fish {
 }
 
 fn water_of(spans: [Span; 3]) -> Water {
-  [temperature, ph, hardness] =
-    arrays.map(spans, span => range(Reading(span.low), Reading(span.high)))
-  Water { temperature, ph, hardness }
+  ranges = spans.map(span => range(Reading(span.low), Reading(span.high)))
+  Water { temperature: ranges[0], ph: ranges[1], hardness: ranges[2] }
 }
 
 fn species_of(number: Int, fish: Fish) -> Species {
