@@ -20,9 +20,16 @@
 6. Every fish that I ask for is counted. A name that isn't in the table is an error, never skipped.
 
 ## Other rules that a user would notice
-- Of several conflicts, the one shown is the first of: a species that fails on its own, an eater and
-  its prey, two species that can't share water, and the largest territories that overflow the floor.
-  Ties follow the order of the species table.
+- Of several conflicts, the one shown is the first of these. Ties follow the order of the species
+  table.
+  1. A species that fails on its own, with the first rule that it breaks of temperature, pH,
+     hardness, shoal, territory and predation.
+  2. An eater and its prey. One is the smallest species, and the other is the first that eats it or
+     is eaten by it. If each can eat the other, the smallest is shown as the prey.
+  3. Two species that can't share a temperature, or else a pH, or else a hardness: the one with the
+     lowest maximum, and then the one with the highest minimum.
+  4. The largest territories that overflow the floor, largest first. A species' territory is that of
+     all its fish.
 - A head count below 1 is an error. A proposal with a header and no rows passes, but a file with no
   header is an error.
 - A name that's in the species table twice is an error, and so is a mistake in any of its rows, even

@@ -40,6 +40,37 @@ test "a species has to tolerate some water that the tank can offer" {
     == :water(:temperature)
 }
 
+test "of several species that fail alone, the first is shown" {
+  neon = group(Species { ..easygoing("Neon"), min_shoal: 6 })
+  oscar = group(Species { ..easygoing("Oscar"), territory: 2000 })
+  expect lone_conflict(medium, [neon, oscar]) == Conflict { rule: :shoal, groups: [neon] }
+  expect lone_conflict(medium, [oscar, neon]) == Conflict { rule: :territory, groups: [oscar] }
+}
+
+test "a species that breaks several rules alone is shown with the first" {
+  (low, high) = (range(1, 2), range(3, 4))
+  var tank = Tank { floor: 1, water: Water { temperature: low, ph: low, hardness: low } }
+  var misfit = Species {
+    ..easygoing("Misfit"),
+    water: Water { temperature: high, ph: high, hardness: high },
+    min_shoal: 3,
+    territory: 1,
+    largest_prey: 5,
+  }
+
+  expect broken_alone(tank, misfit, 2) == :water(:temperature)
+  tank.water.temperature = high
+  expect broken_alone(tank, misfit, 2) == :water(:ph)
+  tank.water.ph = high
+  expect broken_alone(tank, misfit, 2) == :water(:hardness)
+  tank.water.hardness = high
+  expect broken_alone(tank, misfit, 2) == :shoal
+  misfit.min_shoal = 2
+  expect broken_alone(tank, misfit, 2) == :territory
+  tank.floor = 2
+  expect broken_alone(tank, misfit, 2) == :predation
+}
+
 fn tolerating(name: Name, min_ph: Reading, max_ph: Reading) -> Group {
   group(Species { ..easygoing(name), water: Water { ph: range(min_ph, max_ph) } })
 }
@@ -51,6 +82,19 @@ test "a species that overlaps both sides isn't blamed for a water conflict" {
     == Conflict { rule: :water(:ph), groups: [acid, alkaline] }
   expect water_conflict(medium, [alkaline, middle, acid], :hardness) is none
   expect water_conflict(medium, [acid, middle, tolerating("C", 6.5, 9)], :ph) is none
+}
+
+test "a water conflict shows the two that are furthest apart, and the first of any that tie" {
+  groups = [
+    tolerating("Acid", 4, 6.5),
+    tolerating("Alkaline", 7.5, 10),
+    tolerating("First highest", 8, 9),
+    tolerating("First lowest", 5, 6),
+    tolerating("Second lowest", 4, 6),
+    tolerating("Second highest", 8, 10),
+  ]
+  expect water_conflict(medium, groups, :ph)
+    == Conflict { rule: :water(:ph), groups: [groups[3], groups[2]] }
 }
 
 fn sized(name: Name, adult_size: BodyLength, largest_prey: Length) -> Group {
@@ -71,6 +115,24 @@ test "the smallest fish can be the eater" {
   expect predation_conflict(medium, [sized("Barb", 13, 0), gulper]) is none
 }
 
+test "predation shows the first of the smallest species, and the first that eats it" {
+  groups = [
+    sized("Small", 4, 0),
+    sized("First eater", 15, 4),
+    sized("First smallest", 3, 0),
+    sized("Second smallest", 3, 0),
+    sized("Second eater", 30, 20),
+  ]
+  expect predation_conflict(medium, groups)
+    == Conflict { rule: :predation, groups: [groups[1], groups[2]] }
+}
+
+test "if each can eat the other, the smaller is shown as the prey" {
+  (smaller, larger) = (sized("Smaller", 10, 12), sized("Larger", 12, 10))
+  expect predation_conflict(medium, each([smaller, larger], [larger, smaller]))
+    == Conflict { rule: :predation, groups: [larger, smaller] }
+}
+
 fn defending(name: Name, territory: Area, count: HeadCount = 1) -> Group {
   group(Species { ..easygoing(name), territory }, count)
 }
@@ -88,4 +150,10 @@ test "a small territory isn't blamed when the large ones overflow without it" {
 test "a territory conflict can need every species" {
   groups = [defending("A", 300), defending("B", 300), defending("C", 300), defending("D", 100.01)]
   expect territory_conflict(medium, groups) == Conflict { rule: :territory, groups }
+}
+
+test "territories that tie are shown in the order that they came in" {
+  groups = [defending("C", 400), defending("A", 200, 2), defending("D", 500), defending("B", 400)]
+  expect territory_conflict(medium, groups)
+    == Conflict { rule: :territory, groups: [groups[2], groups[0], groups[1]] }
 }

@@ -34,6 +34,38 @@ test "three territories aren't blamed while two of the species clash in another 
     and conflict.groups.map(group => group.species.name) == ["C", "A"]
 }
 
+test "predation is shown before temperature, pH, hardness and territory, in that order" {
+  (low, high) = (range(1, 2), range(3, 4))
+  first = Species {
+    ..easygoing("A"),
+    water: Water { temperature: low, ph: low, hardness: low },
+    territory: 60,
+  }
+
+  var second = Species {
+    ..easygoing("B"),
+    water: Water { temperature: high, ph: high, hardness: high },
+    territory: 60,
+    largest_prey: 5,
+  }
+
+  expect rule_shown(first, second) == :predation
+  second.largest_prey = 0
+  expect rule_shown(first, second) == :water(:temperature)
+  second.water.temperature = low
+  expect rule_shown(first, second) == :water(:ph)
+  second.water.ph = low
+  expect rule_shown(first, second) == :water(:hardness)
+  second.water.hardness = low
+  expect rule_shown(first, second) == :territory
+}
+
+fn rule_shown(first: Species, second: Species) -> Rule? {
+  proposal = [first, second].map(species => Request { species: species.name, count: 1 })
+  verdict = check(Tank { floor: 100 }, SpeciesTable([first, second]), proposal)
+  if verdict is :rejected(conflict) { conflict.rule } else { none }
+}
+
 // ## A slow model, written from the spec
 // Its numbers are small, so that ranges touch, sizes tie and floors fill exactly. Most fish get
 // along in most ways, or nearly every plan would be rejected for its first species.
@@ -71,6 +103,43 @@ fn broken_rules(tank: ModelTank, stock: [Fish]) -> List<Rule> {
   }
 
   broken
+}
+
+// A conflict, with each species as its row in the table.
+data Blame { rule: Rule, rows: List<Int> }
+
+// The conflict that NOTES.md says to show. Each pair that clashes is tried, and each tie is settled
+// by putting the row in the key.
+fn blame_to_show(tank: ModelTank, stock: [Fish]) -> Blame? {
+  for row, fish in stock {
+    if broken_rules(tank, [fish]).first() is some(rule) { return Blame { rule, rows: [row] } }
+  }
+
+  rows = List.filled_by(stock.size, row => row)
+  pairs = rows.flat_map(a => rows.filter(b => b != a).map(b => (a, b)))
+  meals = pairs.filter(((eater, prey)) => stock[prey].size <= stock[eater].largest_prey)
+  meal = meals.min_by(((eater, prey)) => {
+    is_eater_smaller = (stock[eater].size, eater) < (stock[prey].size, prey)
+    (smaller, other) = if is_eater_smaller { (eater, prey) } else { (prey, eater) }
+    (stock[smaller].size, smaller, other, is_eater_smaller)
+  })
+
+  if meal is some((eater, prey)) { return Blame { rule: :predation, rows: [eater, prey] } }
+
+  for at, condition in Condition.all {
+    gaps = pairs.filter(((a, b)) => stock[a].spans[at].high < stock[b].spans[at].low)
+    widest = gaps.min_by(((a, b)) => (stock[a].spans[at].high - stock[b].spans[at].low, a, b))
+    if widest is some((a, b)) { return Blame { rule: :water(condition), rows: [a, b] } }
+  }
+
+  ranked = rows.sorted_by(row => (-stock[row].count * stock[row].territory, row))
+  for size in 1..=ranked.size {
+    if broken_rules(tank, ranked[..size].map(row => stock[row])).has(:territory) {
+      return Blame { rule: :territory, rows: ranked[..size] }
+    }
+  }
+
+  none
 }
 
 fn draw_span(edit rng: random.Rng) -> Span {
@@ -130,7 +199,10 @@ fn try_against_model(seed: u64) -> Conflict? {
   expect (verdict is :accepted(_)) == broken_rules(model_tank, stock).is_empty()
 
   :rejected(conflict) = verdict else return none
-  blamed = conflict.groups.map(group => stock[group.species.name.to_int() else panic("a number")])
+  rows = conflict.groups.map(group => group.species.name.to_int() else panic("a number"))
+  expect blame_to_show(model_tank, stock) == Blame { rule: conflict.rule, rows }
+
+  blamed = rows.map(row => stock[row])
   expect conflict.groups.map(group => Int(group.count)) == blamed.map(fish => fish.count)
   expect broken_rules(model_tank, blamed).has(conflict.rule)
   for at in 0..blamed.size {
