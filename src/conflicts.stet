@@ -4,6 +4,9 @@
 part proofs/conflicts
 
 import ./plans { Group }
+import ./precedence {
+  first_rule_broken, is_first_meal, is_first_to_fail_alone, is_largest_territories, is_widest_gap,
+}
 import ./rules {
   Conflict, Rule, Tank, floor_defended, empty_tank_passes, explains, obeys, passes, suits,
   threatens,
@@ -21,20 +24,18 @@ fn can_eat(eater: Group, prey: Group) -> Bool {
 
 fn rule_broken_alone(tank: Tank, group: Group) -> Rule? {
   claim if result is some(rule) { not obeys(tank, [group], rule) } else { passes(tank, [group]) }
+  claim result == first_rule_broken(tank, [group])
+
+  prove every condition: Condition {
+    if tank.water.range(condition).overlap(group.species.water.range(condition)) is some(both) {
+      suits(tank, [group], condition, both.min)
+    }
+  }
 
   if tank.water.clash(group.species.water) is some(condition) { return :water(condition) }
   if group.count < group.species.min_shoal { return :shoal }
   if floor_needed(group) > tank.floor.units { return :territory }
   if group.count > 1 and can_eat(group, group) { return :predation }
-
-  prove every condition: Condition {
-    suits(
-      tank,
-      [group],
-      condition,
-      max(tank.water.range(condition).min, group.species.water.range(condition).min),
-    )
-  }
 
   none
 }
@@ -46,6 +47,8 @@ pub fn lone_conflict(tank: Tank, groups: [Group]) -> Conflict? {
   } else {
     every group in groups { passes(tank, [group]) }
   }
+
+  claim if result is some(conflict) { is_first_to_fail_alone(conflict, tank, groups) }
 
   proof empty_tank_passes(tank)
   for group in groups {
@@ -69,6 +72,8 @@ pub fn water_conflict(tank: Tank, groups: [Group], condition: Condition) -> Conf
   } else {
     obeys(tank, groups, :water(condition))
   }
+
+  claim if result is some(conflict) { is_widest_gap(conflict, groups, condition) }
 
   proof empty_tank_passes(tank)
   lowest = try groups.min_by(group => group.species.water.range(condition).max)
@@ -95,6 +100,8 @@ pub fn predation_conflict(tank: Tank, groups: [Group]) -> Conflict? {
   } else {
     obeys(tank, groups, :predation)
   }
+
+  claim if result is some(conflict) { is_first_meal(conflict, groups) }
 
   smallest = try groups.min_by(group => group.species.adult_size)
   for other in groups {
@@ -127,6 +134,8 @@ pub fn territory_conflict(tank: Tank, groups: [Group]) -> Conflict? {
   } else {
     obeys(tank, groups, :territory)
   }
+
+  claim if result is some(conflict) { is_largest_territories(conflict, groups) }
 
   greediest_first = groups.sorted_by(group => -floor_needed(group))
   var free = i128(tank.floor.units)

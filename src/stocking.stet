@@ -1,6 +1,7 @@
 // The library's entry point: can these fish share this tank?
 import ./conflicts { lone_conflict, predation_conflict, territory_conflict, water_conflict }
 import ./plans { Group, Plan, Request, is_readable, plan_ignores_order }
+import ./precedence { comes_first }
 import ./rules { Conflict, Tank, explains, passes, suits }
 import ./species { SpeciesTable }
 import ./water { Condition, Reading, Water }
@@ -33,6 +34,7 @@ pub fn judge(tank: Tank, plan: Plan) -> Verdict {
   claim (result is :accepted(_)) == passes(tank, plan.groups)
   claim if result is :accepted(water) { is_all_that_suits(water, tank, plan.groups) }
   claim if result is :rejected(conflict) { explains(conflict, tank, plan.groups) }
+  claim if result is :rejected(conflict) { comes_first(conflict, tank, plan.groups) }
 
   groups = plan.groups
   if lone_conflict(tank, groups) is some(conflict) { return :rejected(conflict) }
