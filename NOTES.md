@@ -30,6 +30,8 @@
      lowest maximum, and then the one with the highest minimum.
   4. The largest territories that overflow the floor, largest first. A species' territory is that of
      all its fish.
+- Case is ignored in every alphabet, by Unicode's default rules, and so is how an accent was typed.
+  Accents themselves count, as do spaces inside a name.
 - A head count below 1 is an error. A proposal with a header and no rows passes, but a file with no
   header is an error.
 - A name that's in the species table twice is an error, and so is a mistake in any of its rows, even

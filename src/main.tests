@@ -49,6 +49,20 @@ test "a rejected plan exits with 1, and names the same fish in any order" with s
   })
 }
 
+test "a name with accents is found in any case, and shown as the table has it" with scenarios {
+  expected = """
+    FAIL: shoal size
+      Écaille (5 fish): needs a shoal of at least 6
+    The shoal is too small.
+
+    """
+  with_shop(() => {
+    write_file("species.csv", concat([species, "Écaille,20,26,6,8,5,15,6,0,4,0\n"]))
+    expect propose("éCAILLE,2\n ÉCAILLE ,3") == CommandResult { exit_code: 1, stdout: expected }
+    expect propose("Ecaille,6") == refusal("wanted.csv: \"Ecaille\" isn't in the species table")
+  })
+}
+
 test "a mistake in the input exits with 2, and names the file" with scenarios {
   with_shop(() => {
     expect propose("Neon,6") == refusal("wanted.csv: \"Neon\" isn't in the species table")

@@ -28,6 +28,7 @@ pub type SpeciesTable { pub readonly by_key: Map<Text, Species> = Map() }
 pub data DuplicateSpecies { name: Text }
 
 // Two names mean the same species if they differ only in case or in the spaces around them.
+// The claims take this function on trust, so only its tests would notice a change.
 pub fn key_of(name: Str) -> Text { unicode.name_key(name) }
 
 pub fn SpeciesTable.empty() -> SpeciesTable { SpeciesTable {} }
