@@ -66,6 +66,8 @@ test "a name with accents is found in any case, and shown as the table has it" w
 test "a mistake in the input exits with 2, and names the file" with scenarios {
   with_shop(() => {
     expect propose("Neon,6") == refusal("wanted.csv: \"Neon\" isn't in the species table")
+    expect propose("Goldfish,{Int.max_value()}\nGoldfish,1")
+      == refusal("wanted.csv: the counts for \"Goldfish\" add up to more than 9223372036854775807")
     expect propose("Goldfish,0") == refusal("wanted.csv: count: must be at least 1, on line 2")
     expect run_command("tank.json wanted.csv species.csv")
       == refusal("wanted.csv: the header has no column \"name\"")

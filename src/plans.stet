@@ -37,6 +37,12 @@ pub spec fn is_readable(known: SpeciesTable, proposal: [Request]) -> Bool {
   }
 }
 
+// It's the first name in the proposal that the table doesn't have, as it was typed.
+pub spec fn is_first_unknown(name: Str, known: SpeciesTable, proposal: [Request]) -> Bool {
+  proposal.first_where(request => not known.by_key.has(key_of(request.species))) is some(first)
+    and first.species == name
+}
+
 // The groups are the table's rows for just the species that were asked for, with all their fish.
 pub spec fn stands_for(groups: [Group], known: SpeciesTable, proposal: [Request]) -> Bool {
   (every group in groups {
@@ -55,6 +61,11 @@ pub spec fn rows_named(known: SpeciesTable, proposal: [Request]) -> [MapEntry<Te
 
 pub fn Plan.new(known: SpeciesTable, proposal: [Request]) -> Plan {
   claim succeeds == is_readable(known, proposal)
+  claim if fails ProposalError.unknown_species(name) { is_first_unknown(name, known, proposal) }
+  claim if fails ProposalError.too_many(name) {
+    asked_for(proposal, key_of(name)) > Int.max_value()
+  }
+
   claim if succeeds { stands_for(result.groups, known, proposal) }
   claim if succeeds {
     result.groups.map(group => group.species) == rows_named(known, proposal).map(row => row.value)
@@ -77,6 +88,11 @@ pub proof fn plan_ignores_order(known: SpeciesTable, a: [Request], b: [Request])
 
 fn head_counts(known: SpeciesTable, proposal: [Request]) -> Map<Text, HeadCount> {
   claim succeeds == is_readable(known, proposal)
+  claim if fails ProposalError.unknown_species(name) { is_first_unknown(name, known, proposal) }
+  claim if fails ProposalError.too_many(name) {
+    asked_for(proposal, key_of(name)) > Int.max_value()
+  }
+
   claim if succeeds {
     every key: Text { (result.get(key) else 0) == asked_for(proposal, key) }
   }

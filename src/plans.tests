@@ -17,6 +17,12 @@ test "a name that isn't in the table is an error" {
   expect Plan(shop(), [ask("Guppy", 2), ask("Gupy", 1)]) fails :unknown_species("Gupy")
 }
 
+test "of several unknown names, the error gives the first, as it was typed" {
+  expect Plan(shop(), [ask("Moly ", 1), ask("Guppy", 2), ask("Gupy", 1)]) fails :unknown_species(
+    "Moly "
+  )
+}
+
 test "head counts that can't be added up are an error" {
   most = Int.max_value()
   expect Plan(shop(), [ask("Guppy", most - 1), ask("Guppy", 1)]).groups[0].count == most

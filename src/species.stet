@@ -31,16 +31,35 @@ pub data DuplicateSpecies { name: Text }
 // The claims take this function on trust, so only its tests would notice a change.
 pub fn key_of(name: Str) -> Text { unicode.name_key(name) }
 
-pub fn SpeciesTable.empty() -> SpeciesTable { SpeciesTable {} }
+pub fn SpeciesTable.empty() -> SpeciesTable {
+  claim result.by_key.is_empty()
+
+  SpeciesTable {}
+}
 
 pub fn SpeciesTable.new(rows: [Species]) -> SpeciesTable {
+  claim succeeds == rows.all_distinct(species => key_of(species.name))
+  claim if succeeds { result.by_key.values() == rows }
+
   var known = SpeciesTable.empty()
-  for species in rows { known.add(species) }
+  for at, species in rows {
+    invariant known.by_key.values() == rows[..at]
+
+    known.add(species)
+  }
+
   known
 }
 
 // A second row for a name is refused, since keeping either one would be a guess.
 pub fn SpeciesTable.add(edit self, take species: Species) {
+  claim fails == (old @by_key).has(key_of(species.name))
+  claim if fails {
+    identical(self, old self)
+  } else {
+    @by_key.values() == (old @by_key).values() + [species]
+  }
+
   key = key_of(species.name)
   if @by_key.has(key) { fail DuplicateSpecies { name: species.name } }
   @by_key[key] = species

@@ -1,9 +1,11 @@
 // The library's entry point: can these fish share this tank?
 import ./conflicts { lone_conflict, predation_conflict, territory_conflict, water_conflict }
-import ./plans { Group, Plan, Request, is_readable, plan_ignores_order }
+import ./plans {
+  Group, Plan, ProposalError, Request, asked_for, is_first_unknown, is_readable, plan_ignores_order,
+}
 import ./precedence { comes_first }
 import ./rules { Conflict, Tank, explains, passes, suits }
-import ./species { SpeciesTable }
+import ./species { SpeciesTable, key_of }
 import ./water { Condition, Reading, Water }
 
 // A plan that passes comes with all the water that suits everyone.
@@ -13,6 +15,11 @@ pub type Verdict = accepted(Water) | rejected(Conflict)
 // asks for more fish of one species than an Int can count.
 pub fn check(tank: Tank, known: SpeciesTable, proposal: [Request]) -> Verdict {
   claim succeeds == is_readable(known, proposal)
+  claim if fails ProposalError.unknown_species(name) { is_first_unknown(name, known, proposal) }
+  claim if fails ProposalError.too_many(name) {
+    asked_for(proposal, key_of(name)) > Int.max_value()
+  }
+
   claim if Plan(known, proposal) returns plan { succeeds and result == judge(tank, plan) }
 
   judge(tank, Plan(known, proposal))
@@ -20,6 +27,7 @@ pub fn check(tank: Tank, known: SpeciesTable, proposal: [Request]) -> Verdict {
 
 pub proof fn verdict_ignores_order(tank: Tank, known: SpeciesTable, a: [Request], b: [Request]) {
   require is_permutation(a, b)
+  claim (check(tank, known, a) succeeds) == (check(tank, known, b) succeeds)
   claim if check(tank, known, a) returns first and check(tank, known, b) returns second {
     first == second
   }
