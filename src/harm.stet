@@ -1,0 +1,74 @@
+// What must never happen to a customer who follows a pass. These claims are about the lines of the
+// proposal and the fields of the table. They use nothing from rules.stet but the Tank, and don't
+// use `Water.range`, so a slip that's made in both a rule and its code still breaks one of them.
+part proofs/harm
+
+import ./plans { Group, Plan, Request, asked_for }
+import ./rules { Tank, suits }
+import ./species { Species, SpeciesTable, key_of }
+import ./stocking { check, is_all_that_suits }
+import ./water { Condition, Water }
+
+spec fn species_of(request: Request, known: SpeciesTable) -> Species? {
+  known.by_key.get(key_of(request.species))
+}
+
+spec fn is_within(kept: Water, limits: Water) -> Bool {
+  limits.temperature.min <= kept.temperature.min <= kept.temperature.max <= limits.temperature.max
+    and limits.ph.min <= kept.ph.min <= kept.ph.max <= limits.ph.max
+    and limits.hardness.min <= kept.hardness.min <= kept.hardness.max <= limits.hardness.max
+}
+
+pub proof fn no_fish_is_in_the_wrong_water(tank: Tank, known: SpeciesTable, proposal: [Request]) {
+  claim if check(tank, known, proposal) returns :accepted(kept) {
+    is_within(kept, tank.water) and every request in proposal {
+      species_of(request, known) is some(species) and is_within(kept, species.water)
+    }
+  }
+
+  if Plan(known, proposal) returns plan and check(tank, known, proposal) returns :accepted(kept) {
+    ends_suit(kept, tank, plan.groups)
+  }
+}
+
+pub proof fn no_fish_is_lonely(tank: Tank, known: SpeciesTable, proposal: [Request]) {
+  claim if check(tank, known, proposal) returns :accepted(_) {
+    every request in proposal {
+      species_of(request, known) is some(species)
+        and asked_for(proposal, key_of(request.species)) >= species.min_shoal
+    }
+  }
+}
+
+// The two fish are on different lines, which may name one species, or on a line that has several.
+pub proof fn no_fish_is_eaten(
+  tank: Tank,
+  known: SpeciesTable,
+  proposal: [Request],
+  a: Int,
+  b: Int,
+) {
+  require 0 <= a < proposal.size, 0 <= b < proposal.size, a != b or proposal[a].count > 1
+  claim if check(tank, known, proposal) returns :accepted(_) {
+    species_of(proposal[a], known) is some(eater)
+      and species_of(proposal[b], known) is some(prey)
+      and prey.adult_size > eater.largest_prey
+  }
+}
+
+// In hundredths of a square centimeter.
+spec fn floor_for(request: Request, known: SpeciesTable) -> Int {
+  if species_of(request, known) is some(species) {
+    request.count * species.territory.units
+  } else {
+    0
+  }
+}
+
+pub proof fn no_fish_is_crowded_out(tank: Tank, known: SpeciesTable, proposal: [Request]) {
+  claim if check(tank, known, proposal) returns :accepted(_) {
+    proposal.sum(request => floor_for(request, known)) <= tank.floor.units
+  }
+
+  if Plan(known, proposal) returns plan { floor_by_lines(plan.groups, known, proposal) }
+}
