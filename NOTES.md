@@ -37,6 +37,7 @@
 - A name that's in the species table twice is an error, and so is a mistake in any of its rows, even
   one that the proposal doesn't use. No cell may be left empty.
 - CSV columns may come in any order and case. Extra columns and blank rows are ignored, but an
-  unknown field in the tank's JSON is an error.
+  unknown field in the tank's JSON is an error. So is a second column with a name that's used, and a
+  row that isn't blank and has more or fewer cells than the header.
 - A measurement with a third decimal place is an error, and is never rounded.
 - If several names are unknown, the error gives the first.

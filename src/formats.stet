@@ -76,23 +76,65 @@ pub fn read_proposal(text: Str) -> List<Request> {
 fn read_rows<Row: csv.Csv + Owned>(text: Str) -> List<(Int, Row)> {
   var rows = List<(Int, Row)>()
   {
-    var reader = csv.named_reader(text, ',')
-    reader.rename_columns(name => name.trim().lower_ascii())
-
-    // Without this, a lone row with no header would be taken for an empty proposal, which passes.
-    for column in csv.column_names<Row>() {
-      if not reader.names.has(column) {
-        fail FormatError { message: "the header has no column \"{column}\"" }
-      }
-    }
-
+    sheet = tidy(text, csv.column_names<Row>())
+    var reader = csv.named_reader(sheet.text, ',')
     while reader.next() {
-      if reader.row.all(cell => cell.is_blank()) { continue }  // Spreadsheets write these.
-      rows.push((reader.line, reader.decode<Row>(csv.RecordOptions { trim_cells: true })))
+      line = sheet.lines[rows.size]
+      row = reader.decode<Row>(csv.RecordOptions { trim_cells: true }) catch e {
+        fail csv.RecordError { ..e, line }
+      }
+
+      rows.push((line, row))
     }
   } catch e {
     fail FormatError { message: "{e}" }
   }
 
   rows
+}
+
+// CSV text with a header, and the line of the user's file that each of its rows came from.
+data Sheet { text: Text, lines: List<Int> }
+
+// Drops the blank rows, and all but the wanted columns. `csv.named_reader` would refuse a blank row
+// of the wrong width, and extra columns that share a name.
+fn tidy(text: Str, wanted: [Text]) -> Sheet {
+  var reader = csv.reader(text, ',')
+  has_header = next_filled_row(edit reader)
+  names = if has_header { reader.row.map(name => name.trim().lower_ascii()) } else { [] }
+  columns = wanted.map(name => find_column(names, name, reader.line))
+
+  var writer = csv.Writer.for_programs(','), lines = List<Int>()
+  writer.write_row(wanted)
+  while next_filled_row(edit reader) {
+    if reader.row.size != names.size {
+      fail csv.ParseError { line: reader.line, kind: :wrong_cell_count }
+    }
+
+    for at in columns { writer.write_cell(reader.row[at]) }
+    writer.end_row()
+    lines.push(reader.line)
+  }
+
+  Sheet { text: writer.take_text(), lines }
+}
+
+// Skips blank rows, which spreadsheets write. Returns false at the end of the text.
+fn next_filled_row(edit reader: csv.Reader) -> Bool {
+  while reader.next() {
+    if not reader.row.all(cell => cell.is_blank()) { return true }
+  }
+
+  false
+}
+
+fn find_column(names: [Text], name: Str, line: Size) -> Int {
+  // Without this, a lone row with no header would be taken for an empty proposal, which passes.
+  at = names.find_where(each => each == name)
+    else fail FormatError { message: "the header has no column \"{name}\"" }
+  if names[at + 1..].any(each => each == name) {
+    fail csv.ParseError { line, kind: :duplicate_column }
+  }
+
+  at
 }

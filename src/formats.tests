@@ -70,6 +70,37 @@ test "a proposal may be laid out as a spreadsheet would save it" {
   ]
 }
 
+test "a blank row is ignored wherever it is, however many cells it has" {
+  blank = each("", "  ", "\t", ",", ",,,", `" ",""`)
+  expect read_proposal("{blank}\nspecies,count\n{blank}\nGuppy,6\n{blank}")
+    == [Request { species: "Guppy", count: 6 }]
+  expect complaint(() => read_proposal("{blank}\nspecies,count\n{blank}\nGuppy,0"))
+    == "count: must be at least 1, on line 4"
+  expect complaint(() => read_proposal(blank)) == "the header has no column \"species\""
+}
+
+test "a row that's only partly blank is never skipped" {
+  (row, message) = each(
+    (",6,", "species: can't be blank"),
+    ("Guppy,,", "count: is empty, but must be a whole number"),
+    (",,six guppies", "species: can't be blank"),
+    ("Guppy,6", "a row has a different number of cells than the header"),
+    ("Guppy,1,000,", "a row has a different number of cells than the header"),
+    ("Guppy,6,\"shy\nMolly,2,", "a quote isn't closed"),
+  )
+  expect complaint(() => read_proposal("species,count,note\n{row}")) == "{message}, on line 2"
+}
+
+test "extra columns are ignored, even if they have the same name" {
+  expect read_proposal("note,species,{each("note", "Note", "")},count,\na,Guppy,b,6,c")
+    == [Request { species: "Guppy", count: 6 }]
+}
+
+test "a column that's used can't be there twice" {
+  expect complaint(() => read_proposal("species,count,{each("count", " Count")}\nGuppy,6,1"))
+    == "two columns have the same name, on line 1"
+}
+
 test "a proposal with no header isn't taken for an empty one" {
   expect complaint(() => read_proposal(each("", "Guppy,6")))
     == "the header has no column \"species\""
