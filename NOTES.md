@@ -8,6 +8,7 @@
 - **Does "passes", after a species is removed from a conflict, mean every rule or just the broken
   one?** Taken as every rule. A species is removed with all its fish, and an empty tank passes.
 - **Does "the verdict" that reordering never changes include the conflict shown?** Taken as yes.
+- **Has 6.500 too many decimal places?** Taken as no, since nothing has to be rounded to read it.
 
 ## Rules that must always hold
 1. A plan passes exactly when one set of water conditions suits everyone, every shoal is big enough,
@@ -39,5 +40,5 @@
 - CSV columns may come in any order and case. Extra columns and blank rows are ignored, but an
   unknown field in the tank's JSON is an error. So is a second column with a name that's used, and a
   row that isn't blank and has more or fewer cells than the header.
-- A measurement with a third decimal place is an error, and is never rounded.
+- A measurement that needs a third decimal place is an error, and is never rounded.
 - If several names are unknown, the error gives the first.

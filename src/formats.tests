@@ -1,3 +1,4 @@
+import random
 import ./samples { range }
 
 const header = "name,temp_min,temp_max,ph_min,ph_max,hardness_min,hardness_max,"
@@ -14,6 +15,15 @@ test "a tank needs only its floor" {
     == Tank { floor: 1, water: Water { ph: range(6.8, 8) } }
 }
 
+test "each limit of the tank goes to its own condition" {
+  text = `{"floor_cm2": 0, "water": {"temperature": {"min": -1.5, "max": 22},`
+    + `"ph": {"min": 0, "max": 14}, "hardness": {"min": 0, "max": 9.25}}}`
+  expect read_tank(text) == Tank {
+    floor: 0,
+    water: Water { temperature: range(-1.5, 22), ph: range(0, 14), hardness: range(0, 9.25) },
+  }
+}
+
 test "mistakes in a tank" {
   (text, message) = each(
     (`{}`, `"floor_cm2": is needed`),
@@ -21,6 +31,12 @@ test "mistakes in a tank" {
     (`{"floor_cm2": 1, "water": {"temp": {"min": 1, "max": 2}}}`, "Did you mean temperature?"),
     (`{"floor_cm2": 1, "water": {"ph": {"min": 8, "max": 7}}}`, "the minimum is above the maximum"),
     (`{"floor_cm2": 1, "water": {"ph": {"min": 6, "max": 75}}}`, "must be from 0 to 14"),
+    (`{"floor_cm2": 1, "water": {"ph": {"min": 6, "max": 14.01}}}`, "must be from 0 to 14"),
+    (`{"floor_cm2": 1, "water": {"ph": {"min": -0.01, "max": 7}}}`, "must be from 0 to 14"),
+    (`{"floor_cm2": 1, "water": {"hardness": {"min": -0.01, "max": 7}}}`, "can't be negative"),
+    (`{"floor_cm2": 1, "water": {"ph": {"min": 6}}}`, `"water.ph.max": is needed`),
+    (`{"floor_cm2": 1, "floor_cm2": 2}`, "appears twice"),
+    (`{"floor_cm2": 1.005}`, "must have at most 2 digits after the point"),
   )
   expect complaint(() => read_tank(text)).ends_with(message)
 }
@@ -44,6 +60,9 @@ test "mistakes in a species table" {
     ("Neon,27,26,6,7,1,10,6,0,3,0", "temp_min is above temp_max"),
     ("Neon,20,26,8,7,1,10,6,0,3,0", "ph_min is above ph_max"),
     ("Neon,20,26,6,70,1,10,6,0,3,0", "pH must be from 0 to 14"),
+    ("Neon,20,26,6,14.01,1,10,6,0,3,0", "pH must be from 0 to 14"),
+    ("Neon,20,26,-0.01,7,1,10,6,0,3,0", "pH must be from 0 to 14"),
+    ("Neon,20,26,6,7,1,10,6,0,3,-0.01", "largest_prey_cm: can't be negative"),
     ("Neon,20,26,6.125,7,1,10,6,0,3,0", "ph_min: must be a number with at most 2 decimal places"),
     ("Neon,20,26,6,7,11,10,6,0,3,0", "hardness_min is above hardness_max"),
     ("Neon,20,26,6,7,-1,10,6,0,3,0", "hardness can't be negative"),
@@ -59,6 +78,25 @@ test "mistakes in a species table" {
   )
   text = header + "Ram,26,30,5,7,1,10,2,600,7,0\n" + row
   expect complaint(() => read_species(text)) == "{message}, on line 3"
+}
+
+test "no cell of a species table may be empty, and no column left out" {
+  var names = header.trim().split(',').map(name => "{name}")
+  var cells = "Ram,26,30,5,7,1,10,2,600,7,0".split(',').map(cell => "{cell}")
+  at = each(0..names.size)
+  cells[at] = ""
+  expect complaint(() => read_species(header + cells.join(","))).starts_with("{names[at]}: ")
+
+  name = names.remove(at)
+  expect complaint(() => read_species(names.join(","))) == "the header has no column \"{name}\""
+}
+
+test "only zeros may follow the second decimal place" {
+  (cells, at) = ("Ram,26,30,5,7,1,10,2,600,7,1".split(',').list(), each(1, 2, 3, 4, 5, 6, 8, 9, 10))
+  (before, after) =
+    (header + cells[..at + 1].join(","), cells[at + 1..].map(cell => ",{cell}").join(""))
+  expect complaint(() => read_species("{before}.001{after}")).contains("at most 2 decimal places")
+  expect read_species("{before}.500{after}") == read_species("{before}.5{after}")
 }
 
 test "a proposal may be laid out as a spreadsheet would save it" {
@@ -126,4 +164,59 @@ test "damaged text is read or refused, and never panics" (position: u16, new_byt
   _ = complaint(() => read_species(text))
   _ = complaint(() => read_proposal(text))
   _ = complaint(() => read_tank(text))
+}
+
+// ## Files in any layout
+// Writes the rows with their columns shuffled, an extra column, and blank rows here and there.
+fn lay_out(names: Str, rows: [List<Text>], seed: u64) -> Text {
+  var rng = random.new(seed), text = ""
+  heading = names.trim()
+    .split(',')
+    .map(name => if rng.below(2) == 0 { name.upper_ascii() } else { " {name}" })
+  var order = List.filled_by(heading.size + 1, at => at)
+  rng.shuffle(edit order)
+  for row in [heading].map(row => row) + rows {
+    if rng.below(3) == 0 { text.add(" ,".repeat(rng.below(4)) + "\n") }
+    cells = order.map(at => row.get(at) else "a \"note\",\nof two lines")
+    text.add(cells.map(cell => "\"{cell.replace("\"", "\"\"")}\"").join(","))
+    text.add(if rng.below(2) == 0 { "\n" } else { "\r\n" })
+  }
+
+  text
+}
+
+// A cell loses the spaces around it, so these names have none.
+fn bracketed(name: Str) -> Text { "[{name}]" }
+
+test "every line of a proposal is read, in order" (drawn: List<Request>, seed: u64) {
+  lines = drawn.map(line => Request { ..line, species: bracketed(line.species) })
+  proposal = lines + lines  // A line that's repeated counts twice.
+  rows = proposal.map(line => [line.species, "{line.count}"].map(cell => cell))
+  expect read_proposal(lay_out("species,count", rows, seed)) == proposal
+}
+
+fn cells_of(species: Species) -> List<Text> {
+  water = species.water
+  [
+    species.name,
+    "{water.temperature.min}",
+    "{water.temperature.max}",
+    "{water.ph.min}",
+    "{water.ph.max}",
+    "{water.hardness.min}",
+    "{water.hardness.max}",
+    "{species.min_shoal}",
+    "{species.territory}",
+    "{species.adult_size}",
+    "{species.largest_prey}",
+  ]
+}
+
+test "every row of a species table is read exactly, in order" (drawn: List<Species>, seed: u64) {
+  listed = List.filled_by(drawn.size, at => Species {
+    ..drawn[at],
+    name: bracketed("{drawn[at].name} {at}"),
+  })
+
+  expect read_species(lay_out(header, listed.map(cells_of), seed)).by_key.values() == listed
 }
