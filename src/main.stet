@@ -27,6 +27,17 @@ fn load<T: Owned>(file: cli.File, parse: fn(Str) -> T fails FormatError) -> T {
 
 // Returns true if the plan passes.
 fn run(options: Options) -> Bool {
+  // What's printed and what's returned are both the library's verdict on the three files.
+  claim if succeeds {
+    any stocking.check(tank, known, proposal) returned verdict {
+      (formats.read_tank returned tank)
+        and (last formats.read_species returned read and identical(read, known))
+        and (formats.read_proposal returned proposal)
+        and io.printed() == report.describe(tank, verdict).bytes
+        and result == (verdict is :accepted(_))
+    }
+  }
+
   tank = load(options.tank, formats.read_tank)
   known = load(options.species, formats.read_species)
   proposal = load(options.proposal, formats.read_proposal)
@@ -46,6 +57,12 @@ fn report_error(exit_code: u8, message: Str) -> u8 {
 }
 
 fn main() -> u8 {
+  claim every run(_) returned passed {
+    result == if passed { 0 } else { 1 }
+  }
+
+  claim if run failed _ { result == 2 or result == 3 }
+
   options = cli.read<Options>("stocking") catch e { return cli.report(e) }
   passed = run(options) catch failure {
     return match failure {
