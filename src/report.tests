@@ -27,6 +27,51 @@ test "a pass gives the water to keep" {
     """
 }
 
+test "a limit at just one end isn't called any" {
+  water = Water { temperature: range(-0.5, 100), ph: range(6.5, 14), hardness: range(0, 8) }
+  expect report_on([(liking("Ram", water), 1)]) == """
+    PASS: these fish can share the tank.
+      temperature: -0.5 to 100 °C
+      pH: 6.5 to 14
+      hardness: 0 to 8 dGH
+
+    """
+}
+
+// What a customer would take one line of a pass to allow.
+fn range_told(line: Str, prefix: Str, suffix: Str, unlimited: Range) -> Range? {
+  words = try line.strip_prefix(prefix)
+  if words == "any" { return unlimited }
+  match (try words.strip_suffix(suffix)).words().list() {
+    ["exactly", only] => range(try Reading.read(only), try Reading.read(only))
+    [low, "to", high] => range(try Reading.read(low), try Reading.read(high))
+    else => none
+  }
+}
+
+test "the water in a pass reads back as the same water" (water: Water) {
+  (lines, unlimited) = (describe(medium, :accepted(water)).lines().map(line => "{line}"), Water {})
+  expect lines.size == 4
+  expect range_told(lines[1], "  temperature: ", " °C", unlimited.temperature) == water.temperature
+  expect range_told(lines[2], "  pH: ", "", unlimited.ph) == water.ph
+  expect range_told(lines[3], "  hardness: ", " dGH", unlimited.hardness) == water.hardness
+}
+
+test "a water conflict gives the ranges of the condition that it names" {
+  ram = liking("Ram", Water { temperature: range(26, 30), ph: range(5, 7), hardness: range(1, 8) })
+  (water, name, needs, offers) = each(
+    (Water { temperature: range(18, 22) }, "temperature", "26 to 30 °C", "18 to 22 °C"),
+    (Water { ph: range(7.5, 14) }, "pH", "5 to 7", "7.5 to 14"),
+  )
+  expect report_on([(ram, 2)], Tank { ..medium, water }) == """
+    FAIL: water ({name})
+      Ram (2 fish): needs {name} {needs}
+    The tank offers {offers}.
+
+    """
+  expect report_on([(ram, 2), (liking("Other", water), 1)]).contains("\nNo {name} suits both.\n")
+}
+
 test "a water conflict gives both ranges" {
   soft = liking("Ram", Water { hardness: range(1, 8) })
   hard = Water { hardness: range(10, 25) }
@@ -66,6 +111,18 @@ test "a territory conflict adds up the floor" {
     """
 }
 
+test "a conflict of three species lists and adds up all three" {
+  stock = ["A", "B", "C"].map(name => (Species { ..easygoing(name), territory: 20 }, HeadCount(2)))
+  expect report_on(stock, Tank { floor: 119.99 }) == """
+    FAIL: territory
+      A (2 fish): defends 20 cm² each, 40 cm² in all
+      B (2 fish): defends 20 cm² each, 40 cm² in all
+      C (2 fish): defends 20 cm² each, 40 cm² in all
+    That takes 120 cm² of floor, and the tank has 119.99 cm².
+    {no_bystanders}
+    """
+}
+
 test "a predation conflict says who eats whom" {
   gulper = Species { ..easygoing("Gulper"), adult_size: 20, largest_prey: 25 }
   expect report_on([(easygoing("Neon"), 6), (gulper, 1)]) == """
@@ -86,6 +143,11 @@ test "a predation conflict says who eats whom" {
 test "a name can't add a line to the report" {
   forged = Species { ..easygoing("Neon\nPASS"), min_shoal: 6 }
   expect report_on([(forged, 1)]).lines().size == 3
+}
+
+test "a name can't steer a terminal" {
+  forged = Species { ..easygoing("Neon{each("\r", "\u{1b}", "\u{202e}")}PASS"), min_shoal: 6 }
+  expect report_on([(forged, 1)]).contains("  Neon\u{fffd}PASS (1 fish)")
 }
 
 test "a number reads back as the same number" (reading: Reading) {
