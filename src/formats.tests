@@ -57,6 +57,7 @@ test "each column of the species table goes to its own field" {
 test "mistakes in a species table" {
   (row, message) = each(
     (" ,20,26,6,7,1,10,6,0,3,0", "name: can't be blank"),
+    ("\u{a0},20,26,6,7,1,10,6,0,3,0", "name: can't be blank"),
     ("Neon,27,26,6,7,1,10,6,0,3,0", "temp_min is above temp_max"),
     ("Neon,20,26,8,7,1,10,6,0,3,0", "ph_min is above ph_max"),
     ("Neon,20,26,6,70,1,10,6,0,3,0", "pH must be from 0 to 14"),
@@ -127,6 +128,11 @@ test "a row that's only partly blank is never skipped" {
     ("Guppy,6,\"shy\nMolly,2,", "a quote isn't closed"),
   )
   expect complaint(() => read_proposal("species,count,note\n{row}")) == "{message}, on line 2"
+}
+
+test "a mistake's line counts the line breaks inside cells" {
+  expect complaint(() => read_proposal("species,count,note\nGuppy,6,\"very\nshy\"\nMolly,0,"))
+    == "count: must be at least 1, on line 4"
 }
 
 test "extra columns are ignored, even if they have the same name" {

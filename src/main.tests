@@ -77,6 +77,24 @@ test "a mistake in the input exits with 2, and names the file" with scenarios {
   })
 }
 
+test "a name can't add a line to an error, or steer a terminal" with scenarios {
+  with_shop(() => {
+    expect propose("\"Neon\nPASS\u{1b}\",6")
+      == refusal(`wanted.csv: "Neon\x0aPASS\x1b" isn't in the species table`)
+  })
+}
+
+test "a mistake in the tank, or in a row that isn't used, stops the verdict" with scenarios {
+  with_shop(() => {
+    write_file("species.csv", concat([species, "Oscar,23,27,6,8,5,20,1,0,35,12.125\n"]))
+    expect propose("Goldfish,1") == refusal(
+      "species.csv: largest_prey_cm: must be a number with at most 2 decimal places, on line 10"
+    )
+    write_file("tank.json", `{"floor_cm2": -1}`)
+    expect propose("Goldfish,1") == refusal(`tank.json: "floor_cm2": can't be negative`)
+  })
+}
+
 test "a reader that goes away ends the tool with 141" with scenarios {
   with_shop(() => {
     write_file("wanted.csv", "species,count\n")
