@@ -57,6 +57,7 @@ fn report_error(exit_code: u8, message: Str) -> u8 {
 }
 
 fn main() -> u8 {
+  claim run called or not cli.read returned _
   claim every run(_) returned passed {
     result == if passed { 0 } else { 1 }
   }

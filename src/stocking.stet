@@ -14,6 +14,8 @@ pub type Verdict = accepted(Water) | rejected(Conflict)
 // Fails with a `plans.ProposalError` if the proposal names a species that isn't in the table, or
 // asks for more fish of one species than an Int can count.
 pub fn check(tank: Tank, known: SpeciesTable, proposal: [Request]) -> Verdict {
+  claim never panics
+  claim terminates
   claim succeeds == is_readable(known, proposal)
   claim if fails ProposalError.unknown_species(name) { is_first_unknown(name, known, proposal) }
   claim if fails ProposalError.too_many(name) {
