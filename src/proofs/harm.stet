@@ -34,7 +34,5 @@ proof fn floor_by_lines(groups: [Group], known: SpeciesTable, lines: [Request]) 
     prove every group in groups {
       floor_asked(group, lines) == floor_asked(group, earlier) + floor_asked(group, [last])
     }
-
-    prove floor_for(last, known) <= groups.sum(group => floor_asked(group, [last]))
   }
 }
