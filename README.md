@@ -23,7 +23,8 @@ with no bystanders: they fail on their own, and without any one of them the rest
     Remove any one of these species, and the rest of this list passes.
 
 It shows one conflict, so run it again after each change to the plan. It exits with 0 for a pass, 1
-for a rejection, 2 for a mistake in the input, and 3 if the verdict couldn't be written.
+for a rejection, 2 for a mistake in the input, and 3 if the verdict couldn't be written. If it's
+piped to a reader that has gone away, it exits with 141, as other commands do.
 
 **The tank** is JSON. `water` is optional, and can limit any of `temperature`, `ph` and `hardness`
 to what the customer can provide.
@@ -62,16 +63,36 @@ Import the modules in src/ by their paths. They do no input or output, apart fro
 
 ## What's proved
 These hold for every tank, table and proposal that's given to `stocking.check`:
+- It always ends, and never panics, given enough memory.
+- It fails exactly when a name isn't in the table, or a species' count overflows an Int. An error
+  for an unknown name gives the first one.
 - The plan that's judged has just the species that were asked for, with all their fish.
 - It passes exactly when all four rules hold.
 - The water that comes with a pass is exactly the water that suits the tank and every fish.
 - A rejection names species of the plan, each once and with its full head count. They break the
   named rule on their own, and without any one of them the rest of them pass all four rules.
-- Reordering the proposal changes neither the verdict nor the conflict that's shown.
-- Once the plan has been put together, judging it always ends, and never panics.
+- Of several conflicts, the one shown is the one that NOTES.md describes, ties included.
+- Reordering the proposal changes neither whether there's a verdict, the verdict nor the conflict
+  that's shown. It can change which error is given.
+- After a pass, no fish that was asked for is in the wrong water, short of a shoal, crowded out or
+  eaten. src/harm.stet says this apart from the rules in src/rules.stet, in case one is misstated.
 
-## What's only tested
-Reading the files, which spellings count as the same name, the wording and numbers of the report,
-the exit codes, and speed (a plan of 200,000 species takes under a second). Verdicts are also
-compared with a slow, separate model of the rules. The ranges of numbers are checked at run time, as
-they're read.
+A `SpeciesTable` keeps the rows that it's given, in order, and refuses just those that repeat a name.
+
+If the command has its arguments and exits with 0 or 1, it has printed `report.describe` of the
+library's verdict on what its readers returned, and nothing else. It's 0 just if that's a pass.
+
+## Where the proofs stop
+These are only tested:
+- **Which spellings are the same name.** Each claim above takes `species.key_of` as it finds it.
+- **Reading the files:** that each argument goes to the right reader, and that every row and cell is
+  read as it was written. Generated tables and proposals are read back from shuffled layouts.
+- **The words and numbers of the report.** The water in a pass is read back from its text.
+- **Errors' messages,** and which of 2, 3 and 141 the command exits with.
+- **Size.** A script runs a plan of 200,000 species. It takes about a quarter of a second, which was
+  measured by hand.
+
+Verdicts, and the conflict shown, are also compared with a slow, separate model of the rules.
+
+The ranges of numbers, and that no name is blank, are checked at run time. In a file, a bad value is
+an error. Code that builds one, such as a `Range` with its ends swapped, panics if it compiles.
