@@ -77,7 +77,7 @@ These hold for every tank, table and proposal that's given to `stocking.check`:
 - After a pass, no fish that was asked for is in the wrong water, short of a shoal, crowded out or
   eaten. src/harm.stet says this apart from the rules in src/rules.stet, in case one is misstated.
 
-A `SpeciesTable` keeps the rows that it's given, in order, and refuses just those that repeat a name.
+A `SpeciesTable` keeps its rows in the order given, and refuses just those that repeat a name.
 
 If the command has its arguments and exits with 0 or 1, it has printed `report.describe` of the
 library's verdict on what its readers returned, and nothing else. It's 0 just if that's a pass.
