@@ -77,6 +77,24 @@ test "a mistake in the input exits with 2, and names the file" with scenarios {
   })
 }
 
+test "ditto marks in the notes can't hide an angelfish from its prey" with scenarios {
+  with_shop(() => {
+    write_file(
+      "wanted.csv",
+      """
+        species,count,note
+        Neon tetra,6,in stock
+        Bronze cory,6,"
+        Angelfish,1,"
+        """,
+    )
+    expect run_command("tank.json species.csv wanted.csv") == refusal(
+      "wanted.csv: a quoted cell seems to run on into another row, on line 3 "
+        + "(remove any stray quote or ditto mark, or put the cell on one line)"
+    )
+  })
+}
+
 test "a name can't add a line to an error, or steer a terminal" with scenarios {
   with_shop(() => {
     expect propose("\"Neon\nPASS\u{1b}\",6")
