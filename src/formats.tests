@@ -226,3 +226,38 @@ test "every row of a species table is read exactly, in order" (drawn: List<Speci
 
   expect read_species(lay_out(header, listed.map(cells_of), seed)).by_key.values() == listed
 }
+
+// ## Files typed by hand
+// Adds a column of notes, whose quotes are as people type them and not as CSV would have them.
+fn with_typed_notes(names: Str, rows: [List<Text>], seed: u64) -> Text {
+  notes = ["", "shy", `"shy, small"`, `"`, ` "`, `"shy`, `"shy, small`, `about 2"`]
+  var rng = random.new(seed), text = ""
+  heading = names.trim().split(',').map(name => "{name}")
+  column = rng.below(heading.size + 1)
+  for row in [heading].map(row => row) + rows {
+    var cells = copy row
+    cells.insert(column, notes[rng.below(notes.size)])
+    text.add(cells.join(",") + if rng.below(2) == 0 { "\n" } else { "\r\n" })
+  }
+
+  text
+}
+
+test "whatever quotes its notes have, a proposal is read whole or refused" (
+  counts: [HeadCount; 3],
+  seed: u64,
+) {
+  proposal = List.filled_by(3, at => Request { species: "Fish {at}", count: counts[at] })
+  rows = proposal.map(line => [line.species, "{line.count}"].map(cell => cell))
+  read = read_proposal(with_typed_notes("species,count", rows, seed)) catch _ { return }
+  expect read == proposal
+}
+
+test "whatever quotes its notes have, a table is read whole or refused" (
+  drawn: [Species; 3],
+  seed: u64,
+) {
+  listed = List.filled_by(3, at => Species { ..drawn[at], name: "Fish {at}" })
+  known = read_species(with_typed_notes(header, listed.map(cells_of), seed)) catch _ { return }
+  expect known.by_key.values() == listed
+}
