@@ -1,6 +1,7 @@
 // Reads a tank from JSON, and a species table and a proposal from CSV.
 import csv
 import json
+import unicode
 import ./plans { Request }
 import ./rules { Tank }
 import ./species { Area, BodyLength, HeadCount, Length, Name, Species, SpeciesTable }
@@ -103,6 +104,7 @@ fn tidy(text: Str, wanted: [Text]) -> Sheet {
   has_header = next_filled_row(edit reader)
   names = if has_header { reader.row.map(name => name.trim().lower_ascii()) } else { [] }
   columns = wanted.map(name => find_column(names, name, reader.line))
+  check_extra_cells(reader, columns)
 
   var writer = csv.Writer.for_programs(','), lines = List<Int>()
   writer.write_row(wanted)
@@ -111,6 +113,7 @@ fn tidy(text: Str, wanted: [Text]) -> Sheet {
       fail csv.ParseError { line: reader.line, kind: :wrong_cell_count }
     }
 
+    check_extra_cells(reader, columns)
     for at in columns { writer.write_cell(reader.row[at]) }
     writer.end_row()
     lines.push(reader.line)
@@ -137,4 +140,27 @@ fn find_column(names: [Text], name: Str, line: Size) -> Int {
   }
 
   at
+}
+
+// A stray quote, such as a ditto mark, opens a cell that runs on to the next quote. That's valid
+// CSV, but if the cell's column is ignored, the rows inside it would be lost without a word.
+fn check_extra_cells(reader: csv.Reader, used_columns: [Int]) {
+  for at, cell in reader.row {
+    if seems_to_hold_row(cell, reader.row.size) and not used_columns.has(at) {
+      fail FormatError {
+        message: "a quoted cell seems to run on into another row, on line {reader.line} "
+          + "(remove any stray quote or ditto mark, or put the cell on one line)",
+      }
+    }
+  }
+}
+
+const cell_ends = ascii_set(",\n")
+
+// To reach its own column in a later row, a cell has to cross a line break and a row's commas.
+// Prose can do that too, but it seldom starts with one of them, or has a bare number between them.
+fn seems_to_hold_row(cell: Str, width: Int) -> Bool {
+  if not cell.has('\n') or cell.count(",") < width - 1 { return false }
+  pieces = cell.split_in(cell_ends).list()
+  pieces[0].is_blank() or pieces.any(piece => unicode.trim(piece).to_float() is not none)
 }

@@ -135,6 +135,21 @@ test "a mistake's line counts the line breaks inside cells" {
     == "count: must be at least 1, on line 4"
 }
 
+test "a note may run over several lines, with commas and numbers in it" {
+  note = each("shy\nlikes moss, wood, and 2 caves", "shy, small,\n\ncalm", "sizes 2, 3, 4", "2,\n3")
+  text = each(
+    "note,species,count\n\"{note}\",Guppy,6",
+    "species,note,count\nGuppy,\"{note}\",6",
+    "species,count,note\nGuppy,6,\"{note}\"",
+  )
+  expect read_proposal(text) == [Request { species: "Guppy", count: 6 }]
+}
+
+test "ditto marks can't hide a row that has a mistake in it" {
+  text = "species,count,note\nGuppy,6,\"\nMolly,{each("", "two")},\""
+  expect complaint(() => read_proposal(text)).starts_with("a quoted cell seems to run on")
+}
+
 test "extra columns are ignored, even if they have the same name" {
   expect read_proposal("note,species,{each("note", "Note", "")},count,\na,Guppy,b,6,c")
     == [Request { species: "Guppy", count: 6 }]
