@@ -160,6 +160,20 @@ test "a column that's used can't be there twice" {
     == "two columns have the same name, on line 1"
 }
 
+test "any kind of space around a heading or a cell is ignored" {
+  space = each(" ", "\t", "\u{a0}", "\u{202f}", "\u{3000}")
+  expect read_proposal("{space}species,count{space}\nGuppy{space},{space}6{space}")
+    == [Request { species: "Guppy", count: 6 }]
+
+  row = "Ram,26,30.5,5,7,1,10,2,600,7,1.5"
+  expect read_species((header + row).replace(",", "{space},{space}")) == read_species(header + row)
+}
+
+test "a no-break space doesn't hide a second column of counts" {
+  expect complaint(() => read_proposal("species,count,count\u{a0}\nGuppy,6,1"))
+    == "two columns have the same name, on line 1"
+}
+
 test "a proposal with no header isn't taken for an empty one" {
   expect complaint(() => read_proposal(each("", "Guppy,6")))
     == "the header has no column \"species\""
