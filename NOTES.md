@@ -40,6 +40,7 @@
 - CSV columns may come in any order and case. Extra columns and blank rows are ignored, but an
   unknown field in the tank's JSON is an error. So is a second column with a name that's used, and a
   row that isn't blank and has more or fewer cells than the header.
+- Spaces of any kind, such as no-break ones, are ignored at both ends of a heading or a cell.
 - A quoted cell may run over several lines. In an extra column, that's an error if the cell seems to
   hold a row, as it does between two ditto marks ("): it has as many commas as a row, and it either
   starts with a comma or a line break, or has a bare number between those.

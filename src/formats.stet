@@ -81,9 +81,7 @@ fn read_rows<Row: csv.Csv + Owned>(text: Str) -> List<(Int, Row)> {
     var reader = csv.named_reader(sheet.text, ',')
     while reader.next() {
       line = sheet.lines[rows.size]
-      row = reader.decode<Row>(csv.RecordOptions { trim_cells: true }) catch e {
-        fail csv.RecordError { ..e, line }
-      }
+      row = reader.decode<Row>() catch e { fail csv.RecordError { ..e, line } }
 
       rows.push((line, row))
     }
@@ -97,12 +95,12 @@ fn read_rows<Row: csv.Csv + Owned>(text: Str) -> List<(Int, Row)> {
 // CSV text with a header, and the line of the user's file that each of its rows came from.
 data Sheet { text: Text, lines: List<Int> }
 
-// Drops the blank rows, and all but the wanted columns. `csv.named_reader` would refuse a blank row
-// of the wrong width, and extra columns that share a name.
+// Drops the blank rows, the spaces around cells, and all but the wanted columns. `csv.named_reader`
+// would refuse a blank row of the wrong width, and extra columns that share a name.
 fn tidy(text: Str, wanted: [Text]) -> Sheet {
   var reader = csv.reader(text, ',')
   has_header = next_filled_row(edit reader)
-  names = if has_header { reader.row.map(name => name.trim().lower_ascii()) } else { [] }
+  names = if has_header { reader.row.map(name => unicode.trim(name).lower_ascii()) } else { [] }
   columns = wanted.map(name => find_column(names, name, reader.line))
   check_extra_cells(reader, columns)
 
@@ -114,7 +112,7 @@ fn tidy(text: Str, wanted: [Text]) -> Sheet {
     }
 
     check_extra_cells(reader, columns)
-    for at in columns { writer.write_cell(reader.row[at]) }
+    for at in columns { writer.write_cell(unicode.trim(reader.row[at])) }
     writer.end_row()
     lines.push(reader.line)
   }
