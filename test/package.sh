@@ -1,0 +1,13 @@
+#!/bin/sh
+# Uses the library from a project of its own, as README.md says to. It runs in an empty folder.
+set -eu
+
+library=$(dirname "$0")/..
+stet new app tool empty
+cd app
+stet add "$library" shop/stocking
+
+sed 's#^import .*/stocking$#import shop/stocking#; s#^import \.\..*/#import shop/stocking/#' \
+  "$library/examples/demo.stet" > src/main.stet
+stet run src/main.stet > out
+grep -qx 'Leave out Angelfish or Neon tetra.' out
