@@ -11,3 +11,12 @@ sed 's#^import .*/stocking$#import shop/stocking#; s#^import \.\..*/#import shop
   "$library/examples/demo.stet" > src/main.stet
 stet run src/main.stet > out
 grep -qx 'Leave out Angelfish or Neon tetra.' out
+
+# Each module in README.md's table can be imported.
+modules=$(sed -n '/^| Module /,/^$/p' "$library/README.md" | cut -d'|' -f2 | grep '`' | tr -d '`,')
+[ -n "$modules" ]
+for module in $modules; do
+  [ "$module" = stocking ] || echo "import shop/stocking/$module"
+done > src/main.stet
+echo 'fn main() {}' >> src/main.stet
+stet check
