@@ -50,8 +50,9 @@ Measurements are exact, with up to two decimal places. Every limit includes its 
 touch agree, territories may fill the floor, and a fish of exactly `largest_prey_cm` gets eaten.
 
 ## The library
-Import the modules in src/ by their paths. They do no input or output, apart from main.stet.
-[examples/demo.stet](examples/demo.stet) is a whole program that uses them.
+In your own project, run `stet add DIR shop/stocking`, where DIR is this folder. Then write
+`import shop/stocking`, and import the other modules as in `import shop/stocking/rules`. They do no
+input or output. [examples/demo.stet](examples/demo.stet) is a whole program that uses them.
 
 | Module | What it offers |
 |-|-|
@@ -75,7 +76,7 @@ These hold for every tank, table and proposal that's given to `stocking.check`:
 - Reordering the proposal changes neither whether there's a verdict, the verdict nor the conflict
   that's shown. It can change which error is given.
 - After a pass, no fish that was asked for is in the wrong water, short of a shoal, crowded out or
-  eaten. src/harm.stet says this apart from the rules in src/rules.stet, in case one is misstated.
+  eaten. harm.stet says this apart from the rules in rules.stet, in case one is misstated.
 
 A `SpeciesTable` keeps its rows in the order given, and refuses just those that repeat a name.
 

@@ -1,10 +1,10 @@
 // Uses the library with no files: can an angelfish live with some neon tetras?
-import ../src/plans { Request }
-import ../src/report
-import ../src/rules { Tank }
-import ../src/species { Species, SpeciesTable }
-import ../src/stocking
-import ../src/water { Range, Water }
+import ../plans { Request }
+import ../report
+import ../rules { Tank }
+import ../species { Species, SpeciesTable }
+import ../stocking
+import ../water { Range, Water }
 
 fn main() {
   tropical = Water { temperature: Range { min: 24, max: 27 } }

@@ -4,9 +4,9 @@
 import cli
 import io
 import system
-import ./formats { FormatError }
-import ./report
-import ./stocking
+import ../formats { FormatError }
+import ../report
+import ../stocking
 
 // Checks whether the proposed fish can share a tank. Exits with 0 if they can, and 1 if they can't.
 data Options {

@@ -7,7 +7,7 @@ stet new app tool empty
 cd app
 stet add "$library" shop/stocking
 
-sed 's#^import .*/stocking$#import shop/stocking#; s#^import \.\..*/#import shop/stocking/#' \
+sed 's#^import \.\./stocking$#import shop/stocking#; s#^import \.\./#import shop/stocking/#' \
   "$library/examples/demo.stet" > src/main.stet
 stet run src/main.stet > out
 grep -qx 'Leave out Angelfish or Neon tetra.' out

@@ -1,4 +1,7 @@
 // The library's entry point: can these fish share this tank?
+
+pub module
+
 import ./conflicts { lone_conflict, predation_conflict, territory_conflict, water_conflict }
 import ./plans {
   Group, Plan, ProposalError, Request, asked_for, is_first_unknown, is_readable, plan_ignores_order,
@@ -13,7 +16,7 @@ pub type Verdict = accepted(Water) | rejected(Conflict)
 
 // Fails with a `plans.ProposalError` if the proposal names a species that isn't in the table, or
 // asks for more fish of one species than an Int can count.
-pub fn check(tank: Tank, known: SpeciesTable, proposal: [Request]) -> Verdict {
+pub fn check(tank: Tank, known: SpeciesTable, proposal: [Request]) -> Verdict fails ProposalError {
   claim never panics
   claim terminates
   claim succeeds == is_readable(known, proposal)

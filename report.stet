@@ -1,4 +1,7 @@
 // Puts a verdict into words that shop staff can pass on to a customer.
+
+pub module
+
 import printf
 import ./conflicts { floor_needed }
 import ./plans { Group }

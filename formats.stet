@@ -1,4 +1,7 @@
 // Reads a tank from JSON, and a species table and a proposal from CSV.
+
+pub module
+
 import csv
 import json
 import unicode
@@ -15,7 +18,7 @@ FormatError is Shown {
 }
 
 // An unknown field is refused, or a misspelled limit would silently be no limit.
-pub fn read_tank(text: Str) -> Tank {
+pub fn read_tank(text: Str) -> Tank fails FormatError {
   json.decode_strict<Tank>(text) catch e { fail FormatError { message: "{e}" } }
 }
 
@@ -55,7 +58,7 @@ fn SpeciesRow.species(self) -> Species {
   }
 }
 
-pub fn read_species(text: Str) -> SpeciesTable {
+pub fn read_species(text: Str) -> SpeciesTable fails FormatError {
   var known = SpeciesTable.empty()
   for (line, row) in read_rows<SpeciesRow>(text) {
     known.add(row.species()) catch duplicate {
@@ -69,7 +72,7 @@ pub fn read_species(text: Str) -> SpeciesTable {
 data ProposalRow { species: Name, count: HeadCount }
 ProposalRow is csv.Csv
 
-pub fn read_proposal(text: Str) -> List<Request> {
+pub fn read_proposal(text: Str) -> List<Request> fails FormatError {
   read_rows<ProposalRow>(text).map(((_, row)) => Request { species: row.species, count: row.count })
 }
 

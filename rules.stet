@@ -1,5 +1,8 @@
 // The stocking rules, stated as plainly as the spec states them. The spec functions here are only
 // for claims: the code that applies the rules is in conflicts.stet, and shares none of them.
+
+pub module
+
 import json { Json }
 import ./plans { Group }
 import ./species { Area }

@@ -1,5 +1,7 @@
 // Water conditions, as the ranges that a fish tolerates or a tank can be kept at.
 
+pub module
+
 // Exact, so that two ranges that meet at pH 6.8 really do meet.
 pub type Reading = Decimal(2)
 

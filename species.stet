@@ -1,4 +1,7 @@
 // What the user's table says about each species.
+
+pub module
+
 import unicode
 import ./water { Water }
 
@@ -37,7 +40,7 @@ pub fn SpeciesTable.empty() -> SpeciesTable {
   SpeciesTable {}
 }
 
-pub fn SpeciesTable.new(rows: [Species]) -> SpeciesTable {
+pub fn SpeciesTable.new(rows: [Species]) -> SpeciesTable fails DuplicateSpecies {
   claim succeeds == rows.all_distinct(species => key_of(species.name))
   claim if succeeds { result.by_key.values() == rows }
 
@@ -52,7 +55,7 @@ pub fn SpeciesTable.new(rows: [Species]) -> SpeciesTable {
 }
 
 // A second row for a name is refused, since keeping either one would be a guess.
-pub fn SpeciesTable.add(edit self, take species: Species) {
+pub fn SpeciesTable.add(edit self, take species: Species) fails DuplicateSpecies {
   claim fails == (old @by_key).has(key_of(species.name))
   claim if fails {
     identical(self, old self)

@@ -1,4 +1,7 @@
 // Turns a proposal, as someone wrote it, into a plan that doesn't depend on how it was written.
+
+pub module
+
 import ./species { HeadCount, Species, SpeciesTable, key_of }
 
 // One line of a proposal. Several lines may name the same species.
@@ -59,7 +62,7 @@ pub spec fn rows_named(known: SpeciesTable, proposal: [Request]) -> [MapEntry<Te
   known.by_key.entry_list().filter(row => asked_for(proposal, row.key) > 0)
 }
 
-pub fn Plan.new(known: SpeciesTable, proposal: [Request]) -> Plan {
+pub fn Plan.new(known: SpeciesTable, proposal: [Request]) -> Plan fails ProposalError {
   claim succeeds == is_readable(known, proposal)
   claim if fails ProposalError.unknown_species(name) { is_first_unknown(name, known, proposal) }
   claim if fails ProposalError.too_many(name) {
