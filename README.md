@@ -76,7 +76,8 @@ These hold for every tank, table and proposal that's given to `stocking.check`:
 - Reordering the proposal changes neither whether there's a verdict, the verdict nor the conflict
   that's shown. It can change which error is given.
 - After a pass, no fish that was asked for is in the wrong water, short of a shoal, crowded out or
-  eaten. harm.stet says this apart from the rules in rules.stet, in case one is misstated.
+  eaten. Nor does a rejection blame a temperature, pH or hardness that its species and the tank
+  could share. harm.stet says these apart from the rules in rules.stet, in case one is misstated.
 
 A `SpeciesTable` keeps its rows in the order given, and refuses just those that repeat a name.
 

@@ -1,13 +1,13 @@
-// What must never happen to a customer who follows a pass. These claims are about the lines of the
-// proposal and the fields of the table. They use nothing from rules.stet but the Tank, and don't
-// use `Water.range`, so a slip that's made in both a rule and its code still breaks one of them.
+// What must never happen to a customer who follows a verdict. These claims are about the lines of
+// the proposal and the fields of the table. They use nothing from rules.stet but its types, and
+// don't use `Water.range`, so a slip that's made in both a rule and its code still breaks one.
 part proofs/harm
 
 import ./plans { Group, Plan, Request, asked_for }
 import ./rules { Tank, suits }
 import ./species { Species, SpeciesTable, key_of }
 import ./stocking { check, is_all_that_suits }
-import ./water { Condition, Water }
+import ./water { Condition, Reading, Water }
 
 spec fn species_of(request: Request, known: SpeciesTable) -> Species? {
   known.by_key.get(key_of(request.species))
@@ -28,6 +28,33 @@ pub proof fn no_fish_is_in_the_wrong_water(tank: Tank, known: SpeciesTable, prop
 
   if Plan(known, proposal) returns plan and check(tank, known, proposal) returns :accepted(kept) {
     ends_suit(kept, tank, plan.groups)
+  }
+}
+
+spec fn allows(limits: Water, condition: Condition, reading: Reading) -> Bool {
+  match condition {
+    :temperature => limits.temperature.min <= reading <= limits.temperature.max
+    :ph => limits.ph.min <= reading <= limits.ph.max
+    :hardness => limits.hardness.min <= reading <= limits.hardness.max
+  }
+}
+
+// Nobody is told to blame the pH, say, when there's a pH that would do.
+pub proof fn no_good_water_is_blamed(
+  tank: Tank,
+  known: SpeciesTable,
+  proposal: [Request],
+  reading: Reading,
+) {
+  claim if check(tank, known, proposal) returns :rejected(conflict)
+      and conflict.rule is :water(condition) {
+    not allows(tank.water, condition, reading)
+      or any group in conflict.groups { not allows(group.species.water, condition, reading) }
+  }
+
+  if check(tank, known, proposal) returns :rejected(conflict)
+      and conflict.rule is :water(condition) {
+    prove not suits(tank, conflict.groups, condition, reading)
   }
 }
 
