@@ -81,8 +81,9 @@ These hold for every tank, table and proposal that's given to `stocking.check`:
 
 A `SpeciesTable` keeps its rows in the order given, and refuses just those that repeat a name.
 
-If the command has its arguments and exits with 0 or 1, it has printed `report.describe` of the
-library's verdict on what its readers returned, and nothing else. It's 0 just if that's a pass.
+If the command is given three files, with no `--help`, and exits with 0 or 1, it has printed
+`report.describe` of the library's verdict on what its readers returned, and nothing else. It's 0
+just if that's a pass.
 
 ## Where the proofs stop
 These are only tested:

@@ -57,7 +57,12 @@ fn report_error(exit_code: u8, message: Str) -> u8 {
 }
 
 fn main() -> u8 {
-  claim run called or not cli.read returned _
+  // Only `run` gives a verdict, and it's always asked for one on the command line's files.
+  claim cli.read called
+  claim after cli.read<Options>(_) returned given { run(given) called }
+  claim run.calls.size <= 1
+  claim never uses Console except [run, cli.read, cli.report]
+  claim never uses Stdout except [run, cli.read, cli.report]
   claim every run(_) returned passed {
     result == if passed { 0 } else { 1 }
   }
