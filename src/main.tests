@@ -102,6 +102,13 @@ test "a name can't add a line to an error, or steer a terminal" with scenarios {
   })
 }
 
+test "a long error is printed whole" with scenarios {
+  name = "Écaille".repeat(200)
+  with_shop(() => {
+    expect propose("{name},6") == refusal("wanted.csv: \"{name}\" isn't in the species table")
+  })
+}
+
 test "a mistake in the tank, or in a row that isn't used, stops the verdict" with scenarios {
   with_shop(() => {
     write_file("species.csv", concat([species, "Oscar,23,27,6,8,5,20,1,0,35,12.125\n"]))
