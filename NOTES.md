@@ -9,6 +9,13 @@
   one?** Taken as every rule. A species is removed with all its fish, and an empty tank passes.
 - **Does "the verdict" that reordering never changes include the conflict shown?** Taken as yes.
 - **Has 6.500 too many decimal places?** Taken as no, since nothing has to be rounded to read it.
+- **Should a pass list the fish that it judged, and should an empty proposal pass?** Taken as no and
+  yes. So a proposal that was cut short at the end of a line, or whose fish were typed on the
+  header's line, passes with no sign that fish are missing. A list, or an error, would show that.
+- **May a note run over several lines?** Taken as yes, unless it seems to hold a row (see below).
+  That's a guess, which can refuse a real note. Refusing them all would be simpler, and certain.
+- **Should CSV that's saved with semicolons, or not as UTF-8, be read?** Taken as no, so it's an
+  error, though Excel saves such files in many countries.
 
 ## Rules that must always hold
 1. A plan passes exactly when one set of water conditions suits everyone, every shoal is big enough,
@@ -32,7 +39,7 @@
   4. The largest territories that overflow the floor, largest first. A species' territory is that of
      all its fish.
 - Case is ignored in every alphabet, by Unicode's default rules, and so is how an accent was typed.
-  Accents themselves count, as do spaces inside a name.
+  Accents themselves count, as do spaces inside a name. Those rules don't pair the Turkish ı with I.
 - A head count below 1 is an error. A proposal with a header and no rows passes, but a file with no
   header is an error.
 - A name that's in the species table twice is an error, and so is a mistake in any of its rows, even

@@ -89,9 +89,11 @@ just if that's a pass.
 These are only tested:
 - **Which spellings are the same name.** Each claim above takes `species.key_of` as it finds it.
 - **Reading the files:** that each argument goes to the right reader, and that every row and cell is
-  read as it was written. Generated tables and proposals are read back from shuffled layouts.
+  read as it was written. Generated tables and proposals are read back from shuffled layouts,
+  and with stray quotes in their notes.
 - **The words and numbers of the report.** The water in a pass is read back from its text.
 - **Errors' messages,** and which of 2, 3 and 141 the command exits with.
+- **Adding the library to another project.** A script does so, and runs the demo there.
 - **Size.** A script runs a plan of 200,000 species. It takes about a quarter of a second, which was
   measured by hand.
 
