@@ -31,6 +31,8 @@ proof fn floor_by_lines(groups: [Group], known: SpeciesTable, lines: [Request]) 
   if lines.last() is some(last) {
     earlier = lines[..lines.size - 1]
     floor_by_lines(groups, known, earlier)
+
+    // The last line adds as much to its own species' floor as it adds to the sum by lines.
     prove every group in groups {
       floor_asked(group, lines) == floor_asked(group, earlier) + floor_asked(group, [last])
     }
