@@ -4,6 +4,8 @@ import server/scenarios { CommandResult, run_command, start_command, write_file 
 const tank: [u8] = embed "../examples/tank.json"
 const species: [u8] = embed "../examples/species.csv"
 
+const one_line_advice = "(remove any stray quote or ditto mark, or put the cell on one line)"
+
 fn with_shop(scene: fn()) {
   scenarios.run(main, autostart: false, () => {
     write_file("tank.json", tank)
@@ -92,6 +94,21 @@ test "ditto marks in the notes can't hide an angelfish from its prey" with scena
       "wanted.csv: a quoted cell seems to run on into another row, on line 3 "
         + "(remove any stray quote or ditto mark, or put the cell on one line)"
     )
+  })
+}
+
+test "inch marks in the notes can't hide an angelfish from its prey" with scenarios {
+  with_shop(() => {
+    write_file(
+      "wanted.csv",
+      """
+        species,count,notes,price
+        Neon tetra,6,"small ones
+        Angelfish,1,about 2",4
+        """,
+    )
+    expect run_command("tank.json species.csv wanted.csv")
+      == refusal("wanted.csv: a quoted cell holds a line break, on line 2 {one_line_advice}")
   })
 }
 
