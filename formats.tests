@@ -257,20 +257,49 @@ test "every row of a species table is read exactly, in order" (drawn: List<Speci
 }
 
 // ## Files typed by hand
-// Adds a column of notes, whose quotes are as people type them and not as CSV would have them.
-fn with_typed_notes(names: Str, rows: [List<Text>], seed: u64) -> Text {
-  notes = ["", "shy", `"shy, small"`, `"`, ` "`, `"shy`, `"shy, small`, `about 2"`]
-  var rng = random.new(seed), text = ""
+const sound_notes: List<Text> = ["", "shy", `"shy, small"`, `"6, 12, 24"`, `"about 2"""`]
+
+// Quotes as people type them, and cells that don't end on the line where they begin.
+const faulty_notes: List<Text> = [
+  `"`,
+  ` "`,
+  `"shy`,
+  `"shy, small`,
+  `about 2"`,
+  "\"Bags of\n6, 12, 24\"",
+  "\"very\rshy\"",
+  "\"\r\n\"",
+]
+
+data TypedFile { text: Text, first_faulty_line: Int? }
+
+// Adds blank rows, and up to three columns of notes. Any line may get a faulty note.
+fn with_typed_notes(names: Str, rows: [List<Text>], seed: u64) -> TypedFile {
+  var rng = random.new(seed), lines = List<List<Text>>()
   heading = names.trim().split(',').map(name => "{name}")
-  column = rng.below(heading.size + 1)
+  columns = List.filled_by(1 + rng.below(3), _ => rng.below(heading.size + 1)).sorted()
   for row in [heading].map(row => row) + rows {
-    var cells = copy row
-    cells.insert(column, notes[rng.below(notes.size)])
-    text.add(cells.join(",") + if rng.below(2) == 0 { "\n" } else { "\r\n" })
+    if rng.below(4) == 0 { lines.push([]) }
+    lines.push(row)
   }
 
-  text
+  var file = TypedFile { text: "", first_faulty_line: none }
+  for at, line in lines {
+    var notes = columns.map(_ => if line.is_empty() { "" } else { draw(sound_notes, edit rng) })
+    if rng.below(4) == 0 {
+      notes[rng.below(notes.size)] = draw(faulty_notes, edit rng)
+      file.first_faulty_line = file.first_faulty_line else (at + 1)
+    }
+
+    var cells = copy line
+    for note_at, column in reverse columns { cells.insert(min(column, line.size), notes[note_at]) }
+    file.text.add(cells.join(",") + if rng.below(2) == 0 { "\n" } else { "\r\n" })
+  }
+
+  file
 }
+
+fn draw(notes: [Text], edit rng: random.Rng) -> Text { notes[rng.below(notes.size)] }
 
 test "whatever quotes its notes have, a proposal is read whole or refused" (
   counts: [HeadCount; 3],
@@ -278,8 +307,12 @@ test "whatever quotes its notes have, a proposal is read whole or refused" (
 ) {
   proposal = List.filled_by(3, at => Request { species: "Fish {at}", count: counts[at] })
   rows = proposal.map(line => [line.species, "{line.count}"].map(cell => cell))
-  read = read_proposal(with_typed_notes("species,count", rows, seed)) catch _ { return }
-  expect read == proposal
+  file = with_typed_notes("species,count", rows, seed)
+  if file.first_faulty_line is some(line) {
+    expect complaint(() => read_proposal(file.text)).contains(", on line {line}")
+  } else {
+    expect read_proposal(file.text) == proposal
+  }
 }
 
 test "whatever quotes its notes have, a table is read whole or refused" (
@@ -287,6 +320,10 @@ test "whatever quotes its notes have, a table is read whole or refused" (
   seed: u64,
 ) {
   listed = List.filled_by(3, at => Species { ..drawn[at], name: "Fish {at}" })
-  known = read_species(with_typed_notes(header, listed.map(cells_of), seed)) catch _ { return }
-  expect known.by_key.values() == listed
+  file = with_typed_notes(header, listed.map(cells_of), seed)
+  if file.first_faulty_line is some(line) {
+    expect complaint(() => read_species(file.text)).contains(", on line {line}")
+  } else {
+    expect read_species(file.text).by_key.values() == listed
+  }
 }
