@@ -12,8 +12,6 @@
 - **Should a pass list the fish that it judged, and should an empty proposal pass?** Taken as no and
   yes. So a proposal that was cut short at the end of a line, or whose fish were typed on the
   header's line, passes with no sign that fish are missing. A list, or an error, would show that.
-- **May a note run over several lines?** Taken as yes, unless it seems to hold a row (see below).
-  That's a guess, which can refuse a real note. Refusing them all would be simpler, and certain.
 - **Should CSV that's saved with semicolons, or not as UTF-8, be read?** Taken as no, so it's an
   error, though Excel saves such files in many countries.
 
@@ -26,6 +24,7 @@
 4. A rejection blames no bystander: without any one of the species named, the rest of them pass.
 5. Reordering my proposal never changes the verdict.
 6. Every fish that I ask for is counted. A name that isn't in the table is an error, never skipped.
+7. Every line below the header that isn't blank is read as a row of its own, or the file is refused.
 
 ## Other rules that a user would notice
 - Of several conflicts, the one shown is the first of these. Ties follow the order of the species
@@ -48,8 +47,8 @@
   unknown field in the tank's JSON is an error. So is a second column with a name that's used, and a
   row that isn't blank and has more or fewer cells than the header.
 - Spaces of any kind, such as no-break ones, are ignored at both ends of a heading or a cell.
-- A quoted cell may run over several lines. In an extra column, that's an error if the cell seems to
-  hold a row, as it does between two ditto marks ("): it has as many commas as a row, and it either
-  starts with a comma or a line break, or has a bare number between those.
+- A quoted cell that holds an LF or a CR is an error in any column, in the header, and in a row
+  that's otherwise blank. The error gives the line where the cell begins, even if the row goes wrong
+  again on a later line. A quote that's never closed has an error of its own.
 - A measurement that needs a third decimal place is an error, and is never rounded.
 - If several names are unknown, the error gives the first.

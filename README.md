@@ -46,6 +46,8 @@ to what the customer can provide.
 
 **The proposal** is CSV with the columns `species` and `count`. Lines for the same species add up.
 
+In both CSV files a row is one line, so a quoted cell can't hold a line break.
+
 Measurements are exact, with up to two decimal places. Every limit includes its end: ranges that
 touch agree, territories may fill the floor, and a fish of exactly `largest_prey_cm` gets eaten.
 
@@ -89,8 +91,8 @@ just if that's a pass.
 These are only tested:
 - **Which spellings are the same name.** Each claim above takes `species.key_of` as it finds it.
 - **Reading the files:** that each argument goes to the right reader, and that every row and cell is
-  read as it was written. Generated tables and proposals are read back from shuffled layouts,
-  and with stray quotes in their notes.
+  read as it was written. Generated tables and proposals are read back from shuffled layouts.
+  With a stray quote or a line break in their notes, they have to be refused at that line.
 - **The words and numbers of the report.** The water in a pass is read back from its text.
 - **Errors' messages,** and which of 2, 3 and 141 the command exits with.
 - **Adding the library to another project.** A script does so, and runs the demo there.

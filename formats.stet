@@ -105,7 +105,6 @@ fn tidy(text: Str, wanted: [Text]) -> Sheet {
   has_header = next_filled_row(edit reader)
   names = if has_header { reader.row.map(name => unicode.trim(name).lower_ascii()) } else { [] }
   columns = wanted.map(name => find_column(names, name, reader.line))
-  check_extra_cells(reader, columns)
 
   var writer = csv.Writer.for_programs(','), lines = List<Int>()
   writer.write_row(wanted)
@@ -114,7 +113,6 @@ fn tidy(text: Str, wanted: [Text]) -> Sheet {
       fail csv.ParseError { line: reader.line, kind: :wrong_cell_count }
     }
 
-    check_extra_cells(reader, columns)
     for at in columns { writer.write_cell(unicode.trim(reader.row[at])) }
     writer.end_row()
     lines.push(reader.line)
@@ -125,11 +123,36 @@ fn tidy(text: Str, wanted: [Text]) -> Sheet {
 
 // Skips blank rows, which spreadsheets write. Returns false at the end of the text.
 fn next_filled_row(edit reader: csv.Reader) -> Bool {
-  while reader.next() {
+  while next_row(edit reader) {
     if not reader.row.all(cell => cell.is_blank()) { return true }
   }
 
   false
+}
+
+const line_breaks = ascii_set("\n\r")
+
+// A row is one line. CSV lets a quoted cell run on, but then a stray quote, such as a ditto mark,
+// would swallow every row up to the next quote.
+fn next_row(edit reader: csv.Reader) -> Bool {
+  has_row = reader.next() catch e {
+    // A cell that runs on often ends badly too, on a later line that isn't to blame.
+    if e.line > reader.line { fail line_break_error(reader.line) }
+    fail e
+  }
+
+  if has_row and reader.row.any(cell => cell.find_in(line_breaks) is not none) {
+    fail line_break_error(reader.line)
+  }
+
+  has_row
+}
+
+fn line_break_error(line: Size) -> FormatError {
+  FormatError {
+    message: "a quoted cell holds a line break, on line {line} "
+      + "(remove any stray quote or ditto mark, or put the cell on one line)",
+  }
 }
 
 fn find_column(names: [Text], name: Str, line: Size) -> Int {
@@ -141,27 +164,4 @@ fn find_column(names: [Text], name: Str, line: Size) -> Int {
   }
 
   at
-}
-
-// A stray quote, such as a ditto mark, opens a cell that runs on to the next quote. That's valid
-// CSV, but if the cell's column is ignored, the rows inside it would be lost without a word.
-fn check_extra_cells(reader: csv.Reader, used_columns: [Int]) {
-  for at, cell in reader.row {
-    if seems_to_hold_row(cell, reader.row.size) and not used_columns.has(at) {
-      fail FormatError {
-        message: "a quoted cell seems to run on into another row, on line {reader.line} "
-          + "(remove any stray quote or ditto mark, or put the cell on one line)",
-      }
-    }
-  }
-}
-
-const cell_ends = ascii_set(",\n")
-
-// To reach its own column in a later row, a cell has to cross a line break and a row's commas.
-// Prose can do that too, but it seldom starts with one of them, or has a bare number between them.
-fn seems_to_hold_row(cell: Str, width: Int) -> Bool {
-  if not cell.has('\n') or cell.count(",") < width - 1 { return false }
-  pieces = cell.split_in(cell_ends).list()
-  pieces[0].is_blank() or pieces.any(piece => unicode.trim(piece).to_float() is not none)
 }

@@ -130,24 +130,63 @@ test "a row that's only partly blank is never skipped" {
   expect complaint(() => read_proposal("species,count,note\n{row}")) == "{message}, on line 2"
 }
 
-test "a mistake's line counts the line breaks inside cells" {
-  expect complaint(() => read_proposal("species,count,note\nGuppy,6,\"very\nshy\"\nMolly,0,"))
-    == "count: must be at least 1, on line 4"
+fn line_break_on(line: Int) -> Text {
+  "a quoted cell holds a line break, on line {line} "
+    + "(remove any stray quote or ditto mark, or put the cell on one line)"
 }
 
-test "a note may run over several lines, with commas and numbers in it" {
-  note = each("shy\nlikes moss, wood, and 2 caves", "shy, small,\n\ncalm", "sizes 2, 3, 4", "2,\n3")
+test "a note may not run over several lines, whatever is in it" {
+  note = each("very\nshy", "Bags of\n6, 12, 24", "shy, small,\n\ncalm", "2,\n3")
   text = each(
     "note,species,count\n\"{note}\",Guppy,6",
     "species,note,count\nGuppy,\"{note}\",6",
     "species,count,note\nGuppy,6,\"{note}\"",
   )
-  expect read_proposal(text) == [Request { species: "Guppy", count: 6 }]
+  expect complaint(() => read_proposal(text)) == line_break_on(2)
 }
 
-test "ditto marks can't hide a row that has a mistake in it" {
-  text = "species,count,note\nGuppy,6,\"\nMolly,{each("", "two")},\""
-  expect complaint(() => read_proposal(text)).starts_with("a quoted cell seems to run on")
+test "nor may a cell that's used, a heading or a blank cell" {
+  end = each("\n", "\r", "\r\n")
+  (text, line) = each(
+    ("species,count\n\"Neon{end}tetra\",6", 2),
+    ("species,count\nGuppy,\"6{end}\"", 2),
+    ("\"species{end}\",count\nGuppy,6", 1),
+    ("\"spe{end}cies\",count\nGuppy,6", 1),
+    ("\nspecies,count,\"my{end}notes\"\nGuppy,6,", 2),
+    ("\"{end}\"\nspecies,count\nGuppy,6", 1),
+    ("species,count\nGuppy,6\n\n,\"{end}\"", 4),
+  )
+  expect complaint(() => read_proposal(text)) == line_break_on(line)
+}
+
+test "a species table's notes are held to one line too" {
+  text = "{header.trim()},notes\nNeon tetra,21,27,5,7.5,1,12,6,0,3.5,0,peaceful\n\n"
+    + "Bronze cory,22,27,6,8,2,15,5,0,7,0,\"Likes sand.\nKeep it clean.\"\n"
+  expect complaint(() => read_species(text)) == line_break_on(4)
+}
+
+test "a note on one line may have commas, numbers and doubled quotes" {
+  note = each("Bags of 6, 12, 24", `about 1"" long`, "sizes 2, 3, 4", ",Molly,2,")
+  expect read_proposal("species,count,note\r\nGuppy,6,\"{note}\"\r\n")
+    == [Request { species: "Guppy", count: 6 }]
+}
+
+test "a ditto mark is blamed, and not the row that it runs into" {
+  row = each(
+    `Molly,,"`,
+    `Molly,two,"`,
+    `Molly,2,",extra`,
+    `Molly,2,"shy, small"`,
+    `Molly,2,1" long`,
+  )
+  expect complaint(() => read_proposal("species,count,note\nGuppy,6,\"\n{row}")) == line_break_on(2)
+}
+
+test "a malformed row is reported before an earlier bad value, but not an earlier malformed row" {
+  rest = "\nMolly,2,\"very\nshy\""
+  expect complaint(() => read_proposal("species,count,note\nGuppy,0,{rest}")) == line_break_on(3)
+  expect complaint(() => read_proposal("species,count,note\nGuppy,6{rest}"))
+    == "a row has a different number of cells than the header, on line 2"
 }
 
 test "extra columns are ignored, even if they have the same name" {
@@ -212,7 +251,7 @@ fn lay_out(names: Str, rows: [List<Text>], seed: u64) -> Text {
   rng.shuffle(edit order)
   for row in [heading].map(row => row) + rows {
     if rng.below(3) == 0 { text.add(" ,".repeat(rng.below(4)) + "\n") }
-    cells = order.map(at => row.get(at) else "a \"note\",\nof two lines")
+    cells = order.map(at => row.get(at) else "a \"note\", with a comma")
     text.add(cells.map(cell => "\"{cell.replace("\"", "\"\"")}\"").join(","))
     text.add(if rng.below(2) == 0 { "\n" } else { "\r\n" })
   }
@@ -220,8 +259,8 @@ fn lay_out(names: Str, rows: [List<Text>], seed: u64) -> Text {
   text
 }
 
-// A cell loses the spaces around it, so these names have none.
-fn bracketed(name: Str) -> Text { "[{name}]" }
+// A cell loses the spaces around it and can't hold a line break, so these names have neither.
+fn bracketed(name: Str) -> Text { "[{name.replace("\n", " ").replace("\r", " ")}]" }
 
 test "every line of a proposal is read, in order" (drawn: List<Request>, seed: u64) {
   lines = drawn.map(line => Request { ..line, species: bracketed(line.species) })

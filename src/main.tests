@@ -90,10 +90,8 @@ test "ditto marks in the notes can't hide an angelfish from its prey" with scena
         Angelfish,1,"
         """,
     )
-    expect run_command("tank.json species.csv wanted.csv") == refusal(
-      "wanted.csv: a quoted cell seems to run on into another row, on line 3 "
-        + "(remove any stray quote or ditto mark, or put the cell on one line)"
-    )
+    expect run_command("tank.json species.csv wanted.csv")
+      == refusal("wanted.csv: a quoted cell holds a line break, on line 3 {one_line_advice}")
   })
 }
 
@@ -115,7 +113,9 @@ test "inch marks in the notes can't hide an angelfish from its prey" with scenar
 test "a name can't add a line to an error, or steer a terminal" with scenarios {
   with_shop(() => {
     expect propose("\"Neon\nPASS\u{1b}\",6")
-      == refusal(`wanted.csv: "Neon\x0aPASS\x1b" isn't in the species table`)
+      == refusal("wanted.csv: a quoted cell holds a line break, on line 2 {one_line_advice}")
+    expect propose("Neon\u{b}PASS\u{1b},6")
+      == refusal(`wanted.csv: "Neon\x0bPASS\x1b" isn't in the species table`)
   })
 }
 
