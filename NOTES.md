@@ -9,9 +9,7 @@
   one?** Taken as every rule. A species is removed with all its fish, and an empty tank passes.
 - **Does "the verdict" that reordering never changes include the conflict shown?** Taken as yes.
 - **Has 6.500 too many decimal places?** Taken as no, since nothing has to be rounded to read it.
-- **Should a pass list the fish that it judged, and should an empty proposal pass?** Taken as no and
-  yes. So a proposal that was cut short at the end of a line, or whose fish were typed on the
-  header's line, passes with no sign that fish are missing. A list, or an error, would show that.
+- **Should an empty proposal pass?** Taken as yes.
 - **Should CSV that's saved with semicolons, or not as UTF-8, be read?** Taken as no, so it's an
   error, though Excel saves such files in many countries.
 
@@ -25,6 +23,8 @@
 5. Reordering my proposal never changes the verdict.
 6. Every fish that I ask for is counted. A name that isn't in the table is an error, never skipped.
 7. Every line below the header that isn't blank is read as a row of its own, or the file is refused.
+8. A pass lists exactly the fish that I asked for, each species once with its full count, and
+   reordering my proposal doesn't change a letter of it.
 
 ## Other rules that a user would notice
 - Of several conflicts, the one shown is the first of these. Ties follow the order of the species
@@ -51,4 +51,6 @@
   that's otherwise blank. The error gives the line where the cell begins, even if the row goes wrong
   again on a later line. A quote that's never closed has an error of its own.
 - A measurement that needs a third decimal place is an error, and is never rounded.
+- A name can't add a line to a verdict or steer the terminal. Each control character or direction
+  mark in it is shown as U+FFFD.
 - If several names are unknown, the error gives the first.

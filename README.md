@@ -10,6 +10,10 @@ with no bystanders: they fail on their own, and without any one of them the rest
 
     $ tmp/main examples/tank.json examples/species.csv examples/community.csv
     PASS: these fish can share the tank.
+      Neon tetra (10 fish)
+      Bronze cory (6 fish)
+      Blue ram (2 fish)
+    Keep the water at:
       temperature: 26 to 27 °C
       pH: 6 to 7
       hardness: 6 to 10 dGH
@@ -22,9 +26,12 @@ with no bystanders: they fail on their own, and without any one of them the rest
     That takes 2300 cm² of floor, and the tank has 1800 cm².
     Remove any one of these species, and the rest of this list passes.
 
-It shows one conflict, so run it again after each change to the plan. It exits with 0 for a pass, 1
-for a rejection, 2 for a mistake in the input, and 3 if the verdict couldn't be written. If it's
-piped to a reader that has gone away, it exits with 141, as other commands do.
+A pass lists each species once, in the species table's order and spelling, with all its fish. A
+rejection shows one conflict, so run the command again after each change to the plan.
+
+It exits with 0 for a pass, 1 for a rejection, 2 for a mistake in the input, and 3 if the verdict
+couldn't be written. If it's piped to a reader that has gone away, it exits with 141, as other
+commands do.
 
 **The tank** is JSON. `water` is optional, and can limit any of `temperature`, `ph` and `hardness`
 to what the customer can provide.
@@ -58,7 +65,7 @@ input or output. [examples/demo.stet](examples/demo.stet) is a whole program tha
 
 | Module | What it offers |
 |-|-|
-| `stocking` | `check(tank, table, proposal)`, which gives `:accepted(water)` or `:rejected(conflict)`. It fails for a species that isn't in the table, or counts that overflow an Int |
+| `stocking` | `check(tank, table, proposal)`, which gives `:accepted(pass)` or `:rejected(conflict)`. A `Pass { groups, water }` has the fish and the water to keep. `check` fails for a species that isn't in the table, or counts that overflow an Int |
 | `rules` | `Tank`, `Rule`, and `Conflict { rule, groups }`, with the rules as the proofs state them |
 | `species`, `water`, `plans` | `Species`, `SpeciesTable`, `Water`, `Range`, and `Request`, which is a line of a proposal |
 | `formats` | `read_tank`, `read_species` and `read_proposal`, for text in the formats above |

@@ -20,14 +20,14 @@ spec fn is_within(kept: Water, limits: Water) -> Bool {
 }
 
 pub proof fn no_fish_is_in_the_wrong_water(tank: Tank, known: SpeciesTable, proposal: [Request]) {
-  claim if check(tank, known, proposal) returns :accepted(kept) {
-    is_within(kept, tank.water) and every request in proposal {
-      species_of(request, known) is some(species) and is_within(kept, species.water)
+  claim if check(tank, known, proposal) returns :accepted(pass) {
+    is_within(pass.water, tank.water) and every request in proposal {
+      species_of(request, known) is some(species) and is_within(pass.water, species.water)
     }
   }
 
-  if Plan(known, proposal) returns plan and check(tank, known, proposal) returns :accepted(kept) {
-    ends_suit(kept, tank, plan.groups)
+  if Plan(known, proposal) returns plan and check(tank, known, proposal) returns :accepted(pass) {
+    ends_suit(pass.water, tank, plan.groups)
   }
 }
 

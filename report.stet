@@ -6,13 +6,13 @@ import printf
 import ./conflicts { floor_needed }
 import ./plans { Group }
 import ./rules { Conflict, Rule, Tank }
-import ./stocking { Verdict }
+import ./stocking { Pass, Verdict }
 import ./water { Condition, Range, Water }
 
 // `verdict` has to be one that was given for this tank.
 pub fn describe(tank: Tank, verdict: Verdict) -> Text {
   lines = match verdict {
-    :accepted(water) => accepted_lines(water)
+    :accepted(pass) => accepted_lines(pass)
     :rejected(conflict) => rejected_lines(tank, conflict)
   }
 
@@ -20,9 +20,11 @@ pub fn describe(tank: Tank, verdict: Verdict) -> Text {
   lines.map(line => printf.replace_control_chars(line) + "\n").join("")
 }
 
-fn accepted_lines(water: Water) -> List<Text> {
+fn accepted_lines(pass: Pass) -> List<Text> {
   ["PASS: these fish can share the tank."]
-    + Condition.all.map(condition => "  {label(condition)}: {range_text(water, condition)}")
+    + pass.groups.map(group => "  {group_text(group)}")
+    + ["Keep the water at:"]
+    + Condition.all.map(condition => "  {label(condition)}: {range_text(pass.water, condition)}")
 }
 
 fn rejected_lines(tank: Tank, conflict: Conflict) -> List<Text> {
@@ -38,7 +40,7 @@ fn rejected_lines(tank: Tank, conflict: Conflict) -> List<Text> {
       :predation => predation_fact(group, is_eater: at == 0, is_prey: at == groups.size - 1)
     }
 
-    lines.push("  {species.name} ({group.count} fish): {fact}")
+    lines.push("  {group_text(group)}: {fact}")
   }
 
   lines.push(summary(tank, conflict))
@@ -48,6 +50,8 @@ fn rejected_lines(tank: Tank, conflict: Conflict) -> List<Text> {
 
   lines
 }
+
+fn group_text(group: Group) -> Text { "{group.species.name} ({group.count} fish)" }
 
 fn predation_fact(group: Group, is_eater: Bool, is_prey: Bool) -> Text {
   eats = "eats fish of up to {number(group.species.largest_prey.units)} cm"

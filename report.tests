@@ -1,3 +1,4 @@
+import random
 import ./plans { Request }
 import ./samples { easygoing, range }
 import ./species { HeadCount, Species, SpeciesTable }
@@ -16,10 +17,12 @@ fn liking(name: Str, water: Water) -> Species { Species { ..easygoing(name), wat
 
 const no_bystanders = "Remove any one of these species, and the rest of this list passes.\n"
 
-test "a pass gives the water to keep" {
+test "a pass gives the fish, and the water to keep" {
   guppy = liking("Guppy", Water { temperature: range(20, 28.5), ph: range(7, 7) })
   expect report_on([(guppy, 3)]) == """
     PASS: these fish can share the tank.
+      Guppy (3 fish)
+    Keep the water at:
       temperature: 20 to 28.5 °C
       pH: exactly 7
       hardness: any
@@ -31,11 +34,49 @@ test "a limit at just one end isn't called any" {
   water = Water { temperature: range(-0.5, 100), ph: range(6.5, 14), hardness: range(0, 8) }
   expect report_on([(liking("Ram", water), 1)]) == """
     PASS: these fish can share the tank.
+      Ram (1 fish)
+    Keep the water at:
       temperature: -0.5 to 100 °C
       pH: 6.5 to 14
       hardness: 0 to 8 dGH
 
     """
+}
+
+test "an empty plan passes, with no lines of fish" {
+  expect report_on([]) == """
+    PASS: these fish can share the tank.
+    Keep the water at:
+      temperature: any
+      pH: any
+      hardness: any
+
+    """
+}
+
+type ShopRow = Int where 0 <= it < 4
+type Bag = Int where 1 <= it <= 1_000_000
+
+test "a pass lists each species that was asked for once, with all its fish, in any order" (
+  wanted: List<(ShopRow, Bag)>,
+  seed: u64,
+) {
+  names = ["Platy", "guppy", "Neon tetra", "Molly"]
+  known = SpeciesTable(names.map(name => easygoing(name)))
+  var proposal = wanted.map(((row, count)) => Request { species: names[row].upper_ascii(), count })
+  text = describe(medium, stocking.check(medium, known, proposal))
+
+  var listing = ""
+  for at, name in names {
+    total = wanted.sum(((row, count)) => if row == at { Int(count) } else { 0 })
+    if total > 0 { listing.add("  {name} ({total} fish)\n") }
+  }
+
+  expect text.starts_with("PASS: these fish can share the tank.\n{listing}Keep the water at:\n")
+
+  var rng = random.new(seed)
+  rng.shuffle(edit proposal)
+  expect describe(medium, stocking.check(medium, known, proposal)) == text
 }
 
 // What a customer would take one line of a pass to allow.
@@ -50,11 +91,12 @@ fn range_told(line: Str, prefix: Str, suffix: Str, unlimited: Range) -> Range? {
 }
 
 test "the water in a pass reads back as the same water" (water: Water) {
-  (lines, unlimited) = (describe(medium, :accepted(water)).lines().map(line => "{line}"), Water {})
-  expect lines.size == 4
-  expect range_told(lines[1], "  temperature: ", " °C", unlimited.temperature) == water.temperature
-  expect range_told(lines[2], "  pH: ", "", unlimited.ph) == water.ph
-  expect range_told(lines[3], "  hardness: ", " dGH", unlimited.hardness) == water.hardness
+  text = describe(medium, :accepted(Pass { groups: [], water }))
+  (lines, unlimited) = (text.lines(), Water {})
+  expect lines.size == 5
+  expect range_told(lines[2], "  temperature: ", " °C", unlimited.temperature) == water.temperature
+  expect range_told(lines[3], "  pH: ", "", unlimited.ph) == water.ph
+  expect range_told(lines[4], "  hardness: ", " dGH", unlimited.hardness) == water.hardness
 }
 
 test "a water conflict gives the ranges of the condition that it names" {
@@ -143,11 +185,13 @@ test "a predation conflict says who eats whom" {
 test "a name can't add a line to the report" {
   forged = Species { ..easygoing("Neon\nPASS"), min_shoal: 6 }
   expect report_on([(forged, 1)]).lines().size == 3
+  expect report_on([(forged, 6)]).lines().size == 6
 }
 
 test "a name can't steer a terminal" {
   forged = Species { ..easygoing("Neon{each("\r", "\u{1b}", "\u{202e}")}PASS"), min_shoal: 6 }
   expect report_on([(forged, 1)]).contains("  Neon\u{fffd}PASS (1 fish)")
+  expect report_on([(forged, 6)]).contains("\n  Neon\u{fffd}PASS (6 fish)\n")
 }
 
 test "a number reads back as the same number" (reading: Reading) {

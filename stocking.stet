@@ -11,8 +11,10 @@ import ./rules { Conflict, Tank, explains, passes, suits }
 import ./species { SpeciesTable, key_of }
 import ./water { Condition, Reading, Water }
 
-// A plan that passes comes with all the water that suits everyone.
-pub type Verdict = accepted(Water) | rejected(Conflict)
+pub type Verdict = accepted(Pass) | rejected(Conflict)
+
+// The fish that were judged, in the table's order, and all the water that suits them and the tank.
+pub data Pass { groups: List<Group>, water: Water }
 
 // Fails with a `plans.ProposalError` if the proposal names a species that isn't in the table, or
 // asks for more fish of one species than an Int can count.
@@ -45,7 +47,8 @@ pub fn judge(tank: Tank, plan: Plan) -> Verdict {
   claim never panics
   claim terminates
   claim (result is :accepted(_)) == passes(tank, plan.groups)
-  claim if result is :accepted(water) { is_all_that_suits(water, tank, plan.groups) }
+  claim if result is :accepted(pass) { pass.groups == plan.groups }
+  claim if result is :accepted(pass) { is_all_that_suits(pass.water, tank, plan.groups) }
   claim if result is :rejected(conflict) { explains(conflict, tank, plan.groups) }
   claim if result is :rejected(conflict) { comes_first(conflict, tank, plan.groups) }
 
@@ -57,7 +60,7 @@ pub fn judge(tank: Tank, plan: Plan) -> Verdict {
   }
 
   if territory_conflict(tank, groups) is some(conflict) { return :rejected(conflict) }
-  :accepted(shared_water(tank, groups))
+  :accepted(Pass { groups, water: shared_water(tank, groups) })
 }
 
 pub spec fn is_all_that_suits(water: Water, tank: Tank, groups: [Group]) -> Bool {

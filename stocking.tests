@@ -4,7 +4,7 @@ import ./samples { easygoing, range }
 import ./species { Centimeters, Species, SquareCentimeters }
 
 test "an empty tank passes" (tank: Tank) {
-  expect check(tank, SpeciesTable.empty(), []) == :accepted(tank.water)
+  expect check(tank, SpeciesTable.empty(), []) == :accepted(Pass { groups: [], water: tank.water })
 }
 
 test "a plan that passes comes with the water that suits the tank and everyone in it" {
@@ -19,7 +19,11 @@ test "a plan that passes comes with the water that suits the tank and everyone i
   expect check(tank, known, [
     Request { species: "A", count: 1 },
     Request { species: "B", count: 1 },
-  ]) == :accepted(Water { temperature: range(24, 26), ph: range(7, 7.5), hardness: range(2, 9) })
+  ])
+    == :accepted(Pass {
+      groups: known.by_key.values().map(species => Group { species, count: 1 }),
+      water: Water { temperature: range(24, 26), ph: range(7, 7.5), hardness: range(2, 9) },
+    })
 }
 
 test "three territories aren't blamed while two of the species clash in another way" {
@@ -197,6 +201,10 @@ fn try_against_model(seed: u64) -> Conflict? {
   rng.shuffle(edit proposal)
   expect check(tank, known, proposal) == verdict
   expect (verdict is :accepted(_)) == broken_rules(model_tank, stock).is_empty()
+  if verdict is :accepted(pass) {
+    expect pass.groups.map(group => (group.species, Int(group.count)))
+      == List.filled_by(stock.size, at => (species_of(at, stock[at]), stock[at].count))
+  }
 
   :rejected(conflict) = verdict else return none
   rows = conflict.groups.map(group => group.species.name.to_int() else panic("a number"))

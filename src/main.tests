@@ -14,10 +14,12 @@ fn with_shop(scene: fn()) {
   })
 }
 
-fn propose(lines: Str) -> CommandResult {
-  write_file("wanted.csv", "species,count\n{lines}")
+fn run_on(proposal: Str) -> CommandResult {
+  write_file("wanted.csv", proposal)
   run_command("tank.json species.csv wanted.csv")
 }
+
+fn propose(lines: Str) -> CommandResult { run_on("species,count\n{lines}") }
 
 fn refusal(message: Str) -> CommandResult {
   CommandResult { exit_code: 2, stderr: "stocking: {message}\n" }
@@ -26,6 +28,8 @@ fn refusal(message: Str) -> CommandResult {
 test "a plan that passes exits with 0" with scenarios {
   expected = """
     PASS: these fish can share the tank.
+      Neon tetra (6 fish)
+    Keep the water at:
       temperature: 21 to 27 °C
       pH: 5 to 7.5
       hardness: 6 to 12 dGH
@@ -33,6 +37,54 @@ test "a plan that passes exits with 0" with scenarios {
     """
   with_shop(() => {
     expect propose("neon tetra,4\nNeon Tetra,2") == CommandResult { stdout: expected }
+  })
+}
+
+test "a pass lists its fish in the table's order and spelling" with scenarios {
+  expected = """
+    PASS: these fish can share the tank.
+      Neon tetra (10 fish)
+      Bronze cory (6 fish)
+      Blue ram (2 fish)
+    Keep the water at:
+      temperature: 26 to 27 °C
+      pH: 6 to 7
+      hardness: 6 to 10 dGH
+
+    """
+  with_shop(() => {
+    expect propose("blue RAM,2\nneon tetra,4\nBronze cory,6\nNEON TETRA,6\n")
+      == CommandResult { stdout: expected }
+  })
+}
+
+test "quoted notes on one line hide no fish, from a pass or a rejection" with scenarios {
+  passed = """
+    PASS: these fish can share the tank.
+      Neon tetra (10 fish)
+      Bronze cory (6 fish)
+    Keep the water at:
+      temperature: 22 to 27 °C
+      pH: 6 to 7.5
+      hardness: 6 to 12 dGH
+
+    """
+  rejected = """
+    FAIL: predation
+      Angelfish (1 fish): eats fish of up to 4 cm
+      Neon tetra (6 fish): grows to 3.5 cm
+    Angelfish can eat Neon tetra.
+    Remove any one of these species, and the rest of this list passes.
+
+    """
+  with_shop(() => {
+    expect run_on(
+      "species,count,notes\r\nBronze cory,6,\"Bags of 6, 12, 24\"\r\n,,\r\n"
+        + "Neon tetra,10,\"about 1\"\" long\"\r\n"
+    ) == CommandResult { stdout: passed }
+    expect run_on(
+      "species,count,notes,price\nNeon tetra,6,small ones,3\nAngelfish,1,\"about 2\"\"\",4\n"
+    ) == CommandResult { exit_code: 1, stdout: rejected }
   })
 }
 

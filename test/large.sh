@@ -16,6 +16,7 @@ awk -v count=$count 'BEGIN {
 echo "{\"floor_cm2\": $count}" > exact.json
 "$PROGRAM" exact.json species.csv proposal.csv > out
 grep -q '^PASS' out
+[ "$(grep -c '^  Fish [0-9]* (1 fish)$' out)" = $count ]
 
 # With a little less floor, the only conflict with no bystanders is the whole plan.
 echo "{\"floor_cm2\": $((count - 1)).99}" > short.json
