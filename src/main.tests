@@ -131,6 +131,16 @@ test "a mistake in the input exits with 2, and names the file" with scenarios {
   })
 }
 
+test "a proposal with no fish is a mistake" with scenarios {
+  proposal =
+    each("species,count", "species,count\n,\n\n", "species,count,Neon tetra,6,Angelfish,1\n")
+  with_shop(() => {
+    expect run_on(proposal) == refusal(
+      "wanted.csv: there are no fish (put each species on its own line, under the header)"
+    )
+  })
+}
+
 test "ditto marks in the notes can't hide an angelfish from its prey" with scenarios {
   with_shop(() => {
     write_file(
