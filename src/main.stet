@@ -38,6 +38,11 @@ fn run(options: Options) -> Bool {
     }
   }
 
+  // A customer is never told that an empty list of fish can share the tank.
+  claim before report.describe(_, verdict) {
+    if verdict is :accepted(pass) { not pass.groups.is_empty() }
+  }
+
   tank = load(options.tank, formats.read_tank)
   known = load(options.species, formats.read_species)
   proposal = load(options.proposal, formats.read_proposal)
