@@ -9,7 +9,6 @@
   one?** Taken as every rule. A species is removed with all its fish, and an empty tank passes.
 - **Does "the verdict" that reordering never changes include the conflict shown?** Taken as yes.
 - **Has 6.500 too many decimal places?** Taken as no, since nothing has to be rounded to read it.
-- **Should an empty proposal pass?** Taken as yes.
 - **Should CSV that's saved with semicolons, or not as UTF-8, be read?** Taken as no, so it's an
   error, though Excel saves such files in many countries.
 
@@ -39,8 +38,9 @@
      all its fish.
 - Case is ignored in every alphabet, by Unicode's default rules, and so is how an accent was typed.
   Accents themselves count, as do spaces inside a name. Those rules don't pair the Turkish ı with I.
-- A head count below 1 is an error. A proposal with a header and no rows passes, but a file with no
-  header is an error.
+- A head count below 1 is an error. So is a file with no header.
+- The command refuses a proposal with no rows under its header, or only blank ones, as having no
+  fish. In the library it's read as an empty list, which passes, with no fish lines in its text.
 - A name that's in the species table twice is an error, and so is a mistake in any of its rows, even
   one that the proposal doesn't use. No cell may be left empty.
 - CSV columns may come in any order and case. Extra columns and blank rows are ignored, but an

@@ -92,7 +92,7 @@ A `SpeciesTable` keeps its rows in the order given, and refuses just those that 
 
 If the command is given three files, with no `--help`, and exits with 0 or 1, it has printed
 `report.describe` of the library's verdict on what its readers returned, and nothing else. It's 0
-just if that's a pass.
+just if that's a pass, and a pass always has at least one fish.
 
 ## Where the proofs stop
 These are only tested:

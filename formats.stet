@@ -156,7 +156,7 @@ fn line_break_error(line: Size) -> FormatError {
 }
 
 fn find_column(names: [Text], name: Str, line: Size) -> Int {
-  // Without this, a lone row with no header would be taken for an empty proposal, which passes.
+  // Without this, a lone row with no header would be taken for an empty proposal.
   at = names.find_where(each => each == name)
     else fail FormatError { message: "the header has no column \"{name}\"" }
   if names[at + 1..].any(each => each == name) {

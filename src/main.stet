@@ -46,6 +46,13 @@ fn run(options: Options) -> Bool {
   tank = load(options.tank, formats.read_tank)
   known = load(options.species, formats.read_species)
   proposal = load(options.proposal, formats.read_proposal)
+  if proposal.is_empty() {
+    fail Failure.bad_input(
+      "{options.proposal.path()}: there are no fish "
+        + "(put each species on its own line, under the header)"
+    )
+  }
+
   verdict = stocking.check(tank, known, proposal) catch e {
     fail Failure.bad_input("{options.proposal.path()}: {e}")
   }

@@ -201,7 +201,7 @@ test "a mistake in the tank, or in a row that isn't used, stops the verdict" wit
 
 test "a reader that goes away ends the tool with 141" with scenarios {
   with_shop(() => {
-    write_file("wanted.csv", "species,count\n")
+    write_file("wanted.csv", "species,count\nGoldfish,1\n")
     process = start_command("tank.json species.csv wanted.csv")
     process.close_output()
     expect process.wait_for_exit(1m) == 141
