@@ -9,8 +9,6 @@
   one?** Taken as every rule. A species is removed with all its fish, and an empty tank passes.
 - **Does "the verdict" that reordering never changes include the conflict shown?** Taken as yes.
 - **Has 6.500 too many decimal places?** Taken as no, since nothing has to be rounded to read it.
-- **Should CSV that's saved with semicolons, or not as UTF-8, be read?** Taken as no, so it's an
-  error, though Excel saves such files in many countries.
 
 ## Rules that must always hold
 1. A plan passes exactly when one set of water conditions suits everyone, every shoal is big enough,
@@ -46,6 +44,8 @@
 - CSV columns may come in any order and case. Extra columns and blank rows are ignored, but an
   unknown field in the tank's JSON is an error. So is a second column with a name that's used, and a
   row that isn't blank and has more or fewer cells than the header.
+- If a header lacks a needed column and holds a semicolon, the error says to save it as CSV with
+  commas.
 - Spaces of any kind, such as no-break ones, are ignored at both ends of a heading or a cell.
 - A quoted cell that holds an LF or a CR is an error in any column, in the header, and in a row
   that's otherwise blank. The error gives the line where the cell begins, even if the row goes wrong

@@ -53,7 +53,11 @@ to what the customer can provide.
 
 **The proposal** is CSV with the columns `species` and `count`. Lines for the same species add up.
 
-In both CSV files a row is one line, so a quoted cell can't hold a line break.
+These limits apply, and a file that breaks one is an error:
+- Cells are separated by commas, and not by semicolons.
+- Files are in UTF-8. In Excel, save them as "CSV UTF-8".
+- A row is one line, so a quoted cell can't hold a line break, even in a column of notes.
+- A proposal has at least one fish.
 
 Measurements are exact, with up to two decimal places. Every limit includes its end: ranges that
 touch agree, territories may fill the floor, and a fish of exactly `largest_prey_cm` gets eaten.

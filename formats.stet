@@ -157,11 +157,16 @@ fn line_break_error(line: Size) -> FormatError {
 
 fn find_column(names: [Text], name: Str, line: Size) -> Int {
   // Without this, a lone row with no header would be taken for an empty proposal.
-  at = names.find_where(each => each == name)
-    else fail FormatError { message: "the header has no column \"{name}\"" }
+  at = names.find_where(each => each == name) else fail missing_column_error(names, name)
   if names[at + 1..].any(each => each == name) {
     fail csv.ParseError { line, kind: :duplicate_column }
   }
 
   at
+}
+
+// In many countries, spreadsheets save CSV with semicolons between the cells.
+fn missing_column_error(names: [Text], name: Str) -> FormatError {
+  advice = if names.any(each => each.has(';')) { " (save it as CSV with commas)" } else { "" }
+  FormatError { message: "the header has no column \"{name}\"{advice}" }
 }

@@ -219,6 +219,21 @@ test "a proposal with no header isn't taken for an empty one" {
   expect read_proposal("species,count\n").is_empty()
 }
 
+test "a header that lacks a column and has a semicolon gets advice" {
+  (text, name) = each(("species;count\nNeon tetra;6\n", "species"), ("species,count;note", "count"))
+  expect complaint(() => read_proposal(text))
+    == "the header has no column \"{name}\" (save it as CSV with commas)"
+  expect complaint(() => read_species(header.replace(",", ";") + "Ram;26;30,5;5;7;1;10;2;600;7;0"))
+    == "the header has no column \"name\" (save it as CSV with commas)"
+}
+
+test "any other semicolon is just text" {
+  expect read_proposal("species,count,size; color\nGuppy,6,small; red")
+    == [Request { species: "Guppy", count: 6 }]
+  expect complaint(() => read_proposal("species,number\nGuppy;6"))
+    == "the header has no column \"count\""
+}
+
 test "a head count is a whole number of at least 1" {
   expect complaint(() => read_proposal("species,count\nGuppy,{each(0, -3)}"))
     == "count: must be at least 1, on line 2"

@@ -125,6 +125,8 @@ test "a mistake in the input exits with 2, and names the file" with scenarios {
     expect propose("Goldfish,0") == refusal("wanted.csv: count: must be at least 1, on line 2")
     expect run_command("tank.json wanted.csv species.csv")
       == refusal("wanted.csv: the header has no column \"name\"")
+    expect run_on("species;count\nNeon tetra;6\n")
+      == refusal("wanted.csv: the header has no column \"species\" (save it as CSV with commas)")
     expect run_command("tank.json species.csv x") == refusal("x: no such file or folder")
     expect run_command("tank.json").exit_code == 2
     expect run_command("--help").stdout.contains("TANK SPECIES PROPOSAL")
