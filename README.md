@@ -82,12 +82,13 @@ These hold for every tank, table and proposal that's given to `stocking.check`:
   for an unknown name gives the first one.
 - The plan that's judged has just the species that were asked for, with all their fish.
 - It passes exactly when all four rules hold.
+- A pass holds those species and no others, each once with its full count, in the table's order.
 - The water that comes with a pass is exactly the water that suits the tank and every fish.
 - A rejection names species of the plan, each once and with its full head count. They break the
   named rule on their own, and without any one of them the rest of them pass all four rules.
 - Of several conflicts, the one shown is the one that NOTES.md describes, ties included.
-- Reordering the proposal changes neither whether there's a verdict, the verdict nor the conflict
-  that's shown. It can change which error is given.
+- Reordering the proposal changes neither whether there's a verdict, the verdict nor a letter of its
+  text. It can change which error is given.
 - After a pass, no fish that was asked for is in the wrong water, short of a shoal, crowded out or
   eaten. Nor does a rejection blame a temperature, pH or hardness that its species and the tank
   could share. harm.stet says these apart from the rules in rules.stet, in case one is misstated.
@@ -104,7 +105,8 @@ These are only tested:
 - **Reading the files:** that each argument goes to the right reader, and that every row and cell is
   read as it was written. Generated tables and proposals are read back from shuffled layouts.
   With a stray quote or a line break in their notes, they have to be refused at that line.
-- **The words and numbers of the report.** The water in a pass is read back from its text.
+- **The words and numbers of the report,** and that no name can add a line to it. The text of a
+  pass is compared with the fish in generated proposals, and its water is read back.
 - **Errors' messages,** and which of 2, 3 and 141 the command exits with.
 - **Adding the library to another project.** A script does so, and runs the demo there.
 - **Size.** A script runs a plan of 200,000 species. It takes about a quarter of a second, which was

@@ -4,9 +4,10 @@
 part proofs/harm
 
 import ./plans { Group, Plan, Request, asked_for }
+import ./report { describe }
 import ./rules { Tank, suits }
 import ./species { Species, SpeciesTable, key_of }
-import ./stocking { check, is_all_that_suits }
+import ./stocking { check, is_all_that_suits, verdict_ignores_order }
 import ./water { Condition, Reading, Water }
 
 spec fn species_of(request: Request, known: SpeciesTable) -> Species? {
@@ -17,6 +18,39 @@ spec fn is_within(kept: Water, limits: Water) -> Bool {
   limits.temperature.min <= kept.temperature.min <= kept.temperature.max <= limits.temperature.max
     and limits.ph.min <= kept.ph.min <= kept.ph.max <= limits.ph.max
     and limits.hardness.min <= kept.hardness.min <= kept.hardness.max <= limits.hardness.max
+}
+
+// A pass leaves out no fish, adds none, and gives each species once with all its lines added up.
+pub proof fn no_fish_is_hidden(tank: Tank, known: SpeciesTable, proposal: [Request]) {
+  claim if check(tank, known, proposal) returns :accepted(pass) {
+    every request in proposal {
+      any group in pass.groups { species_of(request, known) == group.species }
+    }
+  }
+
+  claim if check(tank, known, proposal) returns :accepted(pass) {
+    pass.groups.all_distinct(group => group.species.name) and every group in pass.groups {
+      0 < group.count == asked_for(proposal, key_of(group.species.name))
+    }
+  }
+
+  if Plan(known, proposal) returns plan and check(tank, known, proposal) returns :accepted(pass) {
+    prove pass.groups == plan.groups
+  }
+}
+
+pub proof fn no_order_changes_a_letter(
+  tank: Tank,
+  known: SpeciesTable,
+  a: [Request],
+  b: [Request],
+) {
+  require is_permutation(a, b)
+  claim if check(tank, known, a) returns first and check(tank, known, b) returns second {
+    describe(tank, first) == describe(tank, second)
+  }
+
+  verdict_ignores_order(tank, known, a, b)
 }
 
 pub proof fn no_fish_is_in_the_wrong_water(tank: Tank, known: SpeciesTable, proposal: [Request]) {
