@@ -1,14 +1,7 @@
 # Notes
 
 ## Open questions about the spec
-- **Is a fish of the same species a tankmate?** Taken as yes, the safer reading. A species that eats
-  fish of its own adult size may be kept singly, but two of them are rejected.
-- **What does a tank description hold?** Taken as its floor area and, if the user wishes, the
-  temperature, pH and hardness that it can be kept at. Volume and filtration aren't rules.
-- **Does "passes", after a species is removed from a conflict, mean every rule or just the broken
-  one?** Taken as every rule. A species is removed with all its fish, and an empty tank passes.
-- **Does "the verdict" that reordering never changes include the conflict shown?** Taken as yes.
-- **Has 6.500 too many decimal places?** Taken as no, since nothing has to be rounded to read it.
+None.
 
 ## Rules that must always hold
 1. A plan passes exactly when one set of water conditions suits everyone, every shoal is big enough,
@@ -17,13 +10,18 @@
 3. A rejection names fish that I asked for, in the numbers that I asked for, and they break the
    named rule with nobody else in the tank.
 4. A rejection blames no bystander: without any one of the species named, the rest of them pass.
-5. Reordering my proposal never changes the verdict.
+5. Reordering my proposal never changes the verdict, or the conflict that's shown.
 6. Every fish that I ask for is counted. A name that isn't in the table is an error, never skipped.
 7. Every line below the header that isn't blank is read as a row of its own, or the file is refused.
 8. A pass lists exactly the fish that I asked for, each species once with its full count, and
    reordering my proposal doesn't change a letter of it.
 
 ## Other rules that a user would notice
+- A fish's own species counts among its tankmates. One that eats fish of its own adult size may be
+  kept singly, but two of them are rejected.
+- A tank is its floor and, optionally, its water limits. Volume and filtration aren't rules.
+- "Passes", after a species is removed from a conflict, means every rule. A species is removed with
+  all its fish, and an empty tank passes.
 - Of several conflicts, the one shown is the first of these. Ties follow the order of the species
   table.
   1. A species that fails on its own, with the first rule that it breaks of temperature, pH,
@@ -50,7 +48,8 @@
 - A quoted cell that holds an LF or a CR is an error in any column, in the header, and in a row
   that's otherwise blank. The error gives the line where the cell begins, even if the row goes wrong
   again on a later line. A quote that's never closed has an error of its own.
-- A measurement that needs a third decimal place is an error, and is never rounded.
+- A measurement that needs a third decimal place is an error, and is never rounded. 6.500 is 6.5.
 - A name can't add a line to a verdict or steer the terminal. Each control character or direction
   mark in it is shown as U+FFFD.
-- If several names are unknown, the error gives the first.
+- If several names are unknown, the error gives the first. A malformed row is reported before a bad
+  value, even one on an earlier line.
