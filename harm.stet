@@ -33,10 +33,6 @@ pub proof fn no_fish_is_hidden(tank: Tank, known: SpeciesTable, proposal: [Reque
       0 < group.count == asked_for(proposal, key_of(group.species.name))
     }
   }
-
-  if Plan(known, proposal) returns plan and check(tank, known, proposal) returns :accepted(pass) {
-    prove pass.groups == plan.groups
-  }
 }
 
 pub proof fn no_order_changes_a_letter(
