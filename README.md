@@ -109,7 +109,7 @@ These are only tested:
   pass is compared with the fish in generated proposals, and its water is read back.
 - **Errors' messages,** and which of 2, 3 and 141 the command exits with.
 - **Adding the library to another project.** A script does so, and runs the demo there.
-- **Size.** A script runs a plan of 200,000 species. It takes about a quarter of a second, which was
+- **Size.** A script runs a plan of 200,000 species. It takes about a third of a second, which was
   measured by hand.
 
 Verdicts, and the conflict shown, are also compared with a slow, separate model of the rules.
