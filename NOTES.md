@@ -15,6 +15,11 @@ None.
 7. Every line below the header that isn't blank is read as a row of its own, or the file is refused.
 8. A pass lists exactly the fish that I asked for, each species once with its full count, and
    reordering my proposal doesn't change a letter of it.
+9. The advised plan, typed in as a proposal, passes with the water shown, and it keeps every fish
+   that I own.
+10. Advice is the nearest plan: none that passes and keeps my owned fish comes before it in the
+    order that README.md gives. I'm never told that there's no such plan when there is.
+11. Reordering my proposal doesn't change a letter of the advice.
 
 ## Other rules that a user would notice
 - A fish's own species counts among its tankmates. One that eats fish of its own adult size may be
@@ -38,7 +43,7 @@ None.
 - The command refuses a proposal with no rows under its header, or only blank ones, as having no
   fish. In the library it's read as an empty list, which passes, with no fish lines in its text.
 - A name that's in the species table twice is an error, and so is a mistake in any of its rows, even
-  one that the proposal doesn't use. No cell may be left empty.
+  one that the proposal doesn't use. No cell may be left empty, except a proposal's `owned`.
 - CSV columns may come in any order and case. Extra columns and blank rows are ignored, but an
   unknown field in the tank's JSON is an error. So is a second column with a name that's used, and a
   row that isn't blank and has more or fewer cells than the header.
@@ -49,7 +54,11 @@ None.
   that's otherwise blank. The error gives the line where the cell begins, even if the row goes wrong
   again on a later line. A quote that's never closed has an error of its own.
 - A measurement that needs a third decimal place is an error, and is never rounded. 6.500 is 6.5.
-- A name can't add a line to a verdict or steer the terminal. Each control character or direction
-  mark in it is shown as U+FFFD.
+- A name can't add a line to a verdict or to advice, or steer the terminal. Each control character
+  or direction mark in it is shown as U+FFFD.
 - If several names are unknown, the error gives the first. A malformed row is reported before a bad
   value, even one on an earlier line.
+- `owned` is a column that's used only with `--advise`, so only then is a second one an error. It's
+  held to its own line's count, whatever other lines ask for the same species.
+- The limit of 20 for advice counts species, and not lines. A longer list that passes gets just its
+  pass.
