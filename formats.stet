@@ -72,19 +72,32 @@ pub fn read_species(text: Str) -> SpeciesTable fails FormatError {
 data ProposalRow { species: Name, count: HeadCount }
 ProposalRow is csv.Csv
 
+// This ignores a column `owned`, like any other extra column.
 pub fn read_proposal(text: Str) -> List<Request> fails FormatError {
   read_rows<ProposalRow>(text).map(((_, row)) => Request { species: row.species, count: row.count })
 }
 
-// Returns each row with the number of its line.
-fn read_rows<Row: csv.Csv + Owned>(text: Str) -> List<(Int, Row)> {
+data OwnedRow { species: Name, count: HeadCount, owned: Int? }
+  where 0 <= (owned else 0) <= count, "owned: must be from 0 to the line's count"
+
+OwnedRow is csv.Csv
+
+// Reads a proposal for advice. An empty cell under `owned`, or no such column, means 0.
+pub fn read_proposal_with_owned(text: Str) -> List<Request> fails FormatError {
+  read_rows<OwnedRow>(text, optional: ["owned"])
+    .map(((_, row)) => Request { species: row.species, count: row.count, owned: row.owned else 0 })
+}
+
+// Returns each row with the number of its line. The header may leave out the `optional` columns.
+fn read_rows<Row: csv.Csv + Owned>(text: Str, optional: [Str] = []) -> List<(Int, Row)> {
   var rows = List<(Int, Row)>()
   {
-    sheet = tidy(text, csv.column_names<Row>())
+    sheet = tidy(text, csv.column_names<Row>(), optional)
     var reader = csv.named_reader(sheet.text, ',')
+    records = csv.RecordOptions { allow_missing: optional }
     while reader.next() {
       line = sheet.lines[rows.size]
-      row = reader.decode<Row>() catch e { fail csv.RecordError { ..e, line } }
+      row = reader.decode<Row>(records) catch e { fail csv.RecordError { ..e, line } }
 
       rows.push((line, row))
     }
@@ -100,14 +113,15 @@ data Sheet { text: Text, lines: List<Int> }
 
 // Drops the blank rows, the spaces around cells, and all but the wanted columns. `csv.named_reader`
 // would refuse a blank row of the wrong width, and extra columns that share a name.
-fn tidy(text: Str, wanted: [Text]) -> Sheet {
+fn tidy(text: Str, wanted: [Text], optional: [Str]) -> Sheet {
   var reader = csv.reader(text, ',')
   has_header = next_filled_row(edit reader)
   names = if has_header { reader.row.map(name => unicode.trim(name).lower_ascii()) } else { [] }
-  columns = wanted.map(name => find_column(names, name, reader.line))
+  used = wanted.filter(name => names.has(name) or not optional.has(name))
+  columns = used.map(name => find_column(names, name, reader.line))
 
   var writer = csv.Writer.for_programs(','), lines = List<Int>()
-  writer.write_row(wanted)
+  writer.write_row(used)
   while next_filled_row(edit reader) {
     if reader.row.size != names.size {
       fail csv.ParseError { line: reader.line, kind: :wrong_cell_count }

@@ -241,10 +241,46 @@ test "a head count is a whole number of at least 1" {
     == "count: must be a whole number, on line 2"
 }
 
+test "an empty cell, or no such column, means that none are owned" {
+  expect read_proposal_with_owned("species,count,Owned\nGuppy,6,6\nMolly,3, \nGuppy,2,0\nRam,2,1")
+    == [
+      Request { species: "Guppy", count: 6, owned: 6 },
+      Request { species: "Molly", count: 3, owned: 0 },
+      Request { species: "Guppy", count: 2, owned: 0 },
+      Request { species: "Ram", count: 2, owned: 1 },
+    ]
+  expect read_proposal_with_owned("species,count\nGuppy,6")
+    == [Request { species: "Guppy", count: 6, owned: 0 }]
+  expect complaint(() => read_proposal_with_owned("species,owned\nGuppy,6"))
+    == "the header has no column \"count\""
+}
+
+test "the number owned is a whole number from 0 to its own line's count, if it's read at all" {
+  (cell, message) = each(
+    ("7", "must be from 0 to the line's count"),
+    ("-1", "must be from 0 to the line's count"),
+    ("1.5", "must be a whole number"),
+    ("yes", "must be a whole number"),
+    ("99999999999999999999", "must be a whole number"),
+  )
+  text = "species,count,owned\nGuppy,10,\n\nGuppy,6,{cell}"
+  expect complaint(() => read_proposal_with_owned(text)) == "owned: {message}, on line 4"
+  expect read_proposal(text)
+    == [Request { species: "Guppy", count: 10 }, Request { species: "Guppy", count: 6 }]
+}
+
+test "a second column of owned fish is only a mistake if they're read" {
+  text = "species,count,owned,OWNED\nGuppy,6,1,2"
+  expect complaint(() => read_proposal_with_owned(text))
+    == "two columns have the same name, on line 1"
+  expect read_proposal(text) == [Request { species: "Guppy", count: 6 }]
+}
+
 test "damaged text is read or refused, and never panics" (position: u16, new_byte: u8?) {
   var bytes = copy each(
     header + "Ram,26,30.5,5,7,1,10,2,600,7,1.5\n",
     "species,count\n\"Ram\",2\n",
+    "species,count,owned\nRam,2,1\n",
     `{"floor_cm2": 1, "water": {"hardness": {"min": 6.8, "max": 8}}}`,
   ).bytes
   at = Int(position) % bytes.size
@@ -252,6 +288,7 @@ test "damaged text is read or refused, and never panics" (position: u16, new_byt
   text = bytes.utf8_lossy()
   _ = complaint(() => read_species(text))
   _ = complaint(() => read_proposal(text))
+  _ = complaint(() => read_proposal_with_owned(text))
   _ = complaint(() => read_tank(text))
 }
 
@@ -280,8 +317,13 @@ fn bracketed(name: Str) -> Text { "[{name.replace("\n", " ").replace("\r", " ")}
 test "every line of a proposal is read, in order" (drawn: List<Request>, seed: u64) {
   lines = drawn.map(line => Request { ..line, species: bracketed(line.species) })
   proposal = lines + lines  // A line that's repeated counts twice.
-  rows = proposal.map(line => [line.species, "{line.count}"].map(cell => cell))
-  expect read_proposal(lay_out("species,count", rows, seed)) == proposal
+  unowned = proposal.map(line => Request { ..line, owned: 0 })
+  rows = proposal.map(line => [line.species, "{line.count}", "{line.owned}"].map(cell => cell))
+  expect read_proposal(lay_out("species,count", rows.map(row => copy row[..2]), seed)) == unowned
+
+  text = lay_out("species,count,owned", rows, seed)
+  expect read_proposal(text) == unowned
+  expect read_proposal_with_owned(text) == proposal
 }
 
 fn cells_of(species: Species) -> List<Text> {

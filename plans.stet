@@ -4,8 +4,9 @@ pub module
 
 import ./species { HeadCount, Species, SpeciesTable, key_of }
 
-// One line of a proposal. Several lines may name the same species.
-pub data Request { species: Text, count: HeadCount }
+// One line of a proposal. Several lines may name the same species. `owned` is how many of the
+// line's fish are already in the tank, which only matters to advice.
+pub data Request { species: Text, count: HeadCount, owned: Int = 0 } where 0 <= owned <= count
 
 // All the fish of one species.
 pub data Group { species: Species, count: HeadCount }
