@@ -11,6 +11,7 @@ import ./rules {
   Conflict, Rule, Tank, floor_defended, empty_tank_passes, explains, obeys, passes, suits,
   threatens,
 }
+import ./species { Species }
 import ./water { Condition }
 
 // In hundredths of a square centimeter. The product of two Ints always fits in an i128.
@@ -18,9 +19,7 @@ pub fn floor_needed(group: Group) -> i128 {
   i128(group.count) * i128(group.species.territory.units)
 }
 
-fn can_eat(eater: Group, prey: Group) -> Bool {
-  prey.species.adult_size <= eater.species.largest_prey
-}
+pub fn can_eat(eater: Species, prey: Species) -> Bool { prey.adult_size <= eater.largest_prey }
 
 fn rule_broken_alone(tank: Tank, group: Group) -> Rule? {
   claim if result is some(rule) { not obeys(tank, [group], rule) } else { passes(tank, [group]) }
@@ -35,7 +34,7 @@ fn rule_broken_alone(tank: Tank, group: Group) -> Rule? {
   if tank.water.clash(group.species.water) is some(condition) { return :water(condition) }
   if group.count < group.species.min_shoal { return :shoal }
   if floor_needed(group) > tank.floor.units { return :territory }
-  if group.count > 1 and can_eat(group, group) { return :predation }
+  if group.count > 1 and can_eat(group.species, group.species) { return :predation }
 
   none
 }
@@ -106,11 +105,11 @@ pub fn predation_conflict(tank: Tank, groups: [Group]) -> Conflict? {
   smallest = try groups.min_by(group => group.species.adult_size)
   for other in groups {
     if other.species.name == smallest.species.name { continue }
-    if can_eat(other, smallest) {
+    if can_eat(other.species, smallest.species) {
       return Conflict { rule: :predation, groups: [other, smallest] }
     }
 
-    if can_eat(smallest, other) {
+    if can_eat(smallest.species, other.species) {
       return Conflict { rule: :predation, groups: [smallest, other] }
     }
   }
