@@ -1,30 +1,73 @@
-// Puts a verdict into words that shop staff can pass on to a customer.
+// Puts a verdict, or advice, into words that shop staff can pass on to a customer.
 
 pub module
 
 import printf
+import ./advice { Advice, Change, Revision, max_species }
 import ./conflicts { floor_needed }
-import ./plans { Group }
+import ./plans { Group, Request }
 import ./rules { Conflict, Rule, Tank }
 import ./stocking { Pass, Verdict }
 import ./water { Condition, Range, Water }
 
 // `verdict` has to be one that was given for this tank.
 pub fn describe(tank: Tank, verdict: Verdict) -> Text {
-  lines = match verdict {
+  text_of(match verdict {
     :accepted(pass) => accepted_lines(pass)
     :rejected(conflict) => rejected_lines(tank, conflict)
-  }
+  })
+}
 
-  // Names come from the user's table, and mustn't be able to add a line or steer a terminal.
+// The command prints this below the rejection and a blank line.
+pub fn describe_advice(advice: Advice) -> Text {
+  text_of(match advice {
+    :revise(revision) => revision_lines(revision)
+    :too_many_species => ["NO ADVICE: the list has more than {max_species} species."]
+    :owned_conflict(conflict) => [
+      "NO ADVICE: the fish already owned can't all stay: {reason_text(conflict.rule, conflict.groups)}",
+    ]
+    :nothing_fits => ["NO ADVICE: none of these species can live in this tank."]
+  })
+}
+
+// Names come from the user's table, and mustn't be able to add a line or steer a terminal.
+fn text_of(lines: List<Text>) -> Text {
   lines.map(line => printf.replace_control_chars(line) + "\n").join("")
 }
 
 fn accepted_lines(pass: Pass) -> List<Text> {
   ["PASS: these fish can share the tank."]
     + pass.groups.map(group => "  {group_text(group)}")
-    + ["Keep the water at:"]
-    + Condition.all.map(condition => "  {label(condition)}: {range_text(pass.water, condition)}")
+    + water_lines(pass.water)
+}
+
+fn water_lines(water: Water) -> List<Text> {
+  ["Keep the water at:"]
+    + Condition.all.map(condition => "  {label(condition)}: {range_text(water, condition)}")
+}
+
+fn revision_lines(revision: Revision) -> List<Text> {
+  ["ADVICE: make these changes."]
+    + revision.changes.map(change => "  {change_text(change)}")
+    + ["Then these fish can share the tank:"]
+    + revision.proposal.map(request => "  {request_text(request)}")
+    + water_lines(revision.water)
+}
+
+fn change_text(change: Change) -> Text {
+  name = change.species.name
+  others = change.reason.groups.filter(group => group.species.name != name)
+  "{name}, from {change.from} to {change.to}: {reason_text(change.reason.rule, others)}"
+}
+
+fn reason_text(rule: Rule, named: [Group]) -> Text {
+  if named.is_empty() { return rule_name(rule) }
+  "{rule_name(rule)}, with {named.map(group => group.species.name).join(", ")}"
+}
+
+fn request_text(request: Request) -> Text {
+  owned = if request.owned > 0 { ", {request.owned} owned" } else { "" }
+  "{request.species} ({request.count} fish{owned})"
 }
 
 fn rejected_lines(tank: Tank, conflict: Conflict) -> List<Text> {

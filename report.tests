@@ -1,7 +1,7 @@
 import random
-import ./plans { Request }
+import ./advice { advise }
 import ./samples { easygoing, range }
-import ./species { HeadCount, Species, SpeciesTable }
+import ./species { Area, HeadCount, Species, SpeciesTable }
 import ./stocking
 import ./water { Reading }
 
@@ -201,4 +201,70 @@ test "a number reads back as the same number" (reading: Reading) {
 test "every verdict can be described" (tank: Tank, stock: List<(Species, HeadCount)>) {
   renamed = List.filled_by(stock.size, at => (Species { ..stock[at].0, name: "{at}" }, stock[at].1))
   expect report_on(renamed, tank).lines().size >= 3
+}
+
+// ## Advice
+// Each species comes with the number asked for and the number owned.
+fn advice_on(stock: [(Species, HeadCount, Int)], tank: Tank = medium) -> Text {
+  known = SpeciesTable(stock.map(((species, _, _)) => species))
+  proposal = stock.map(((species, count, owned)) => Request { species: species.name, count, owned })
+  describe_advice(advise(tank, known, proposal) else return "")
+}
+
+test "advice lists the changes, then the fish and the water" {
+  neon = Species { ..liking("Neon", Water { ph: range(5, 7) }), min_shoal: 6 }
+  molly = liking("Molly", Water { ph: range(7.5, 8) })
+  (ram, pleco, krib) = (defending("Ram", 300), defending("Pleco", 400), defending("Krib", 250))
+  expect advice_on([(neon, 3, 1), (molly, 4, 0), (ram, 1, 0), (pleco, 1, 1), (krib, 2, 0)]) == """
+    ADVICE: make these changes.
+      Neon, from 3 to 6: shoal size
+      Molly, from 4 to 0: water (pH), with Neon
+      Krib, from 2 to 1: territory, with Pleco, Ram
+    Then these fish can share the tank:
+      Neon (6 fish, 1 owned)
+      Ram (1 fish)
+      Pleco (1 fish, 1 owned)
+      Krib (1 fish)
+    Keep the water at:
+      temperature: any
+      pH: 5 to 7
+      hardness: any
+
+    """
+}
+
+fn defending(name: Str, territory: Area) -> Species { Species { ..easygoing(name), territory } }
+
+test "when there's no advice, one line says why" {
+  (ram, pleco) = (defending("Ram", 300), defending("Pleco", 1001))
+  expect advice_on([(ram, 4, 4)])
+    == "NO ADVICE: the fish already owned can't all stay: territory, with Ram\n"
+  expect advice_on([(ram, 1, 1), (pleco, 1, 1)], Tank { floor: 1300 })
+    == "NO ADVICE: the fish already owned can't all stay: territory, with Pleco, Ram\n"
+  expect advice_on([(pleco, 1, 0)]) == "NO ADVICE: none of these species can live in this tank.\n"
+  expect describe_advice(:too_many_species) == "NO ADVICE: the list has more than 20 species.\n"
+}
+
+test "a name can't add a line to advice, or steer a terminal" {
+  mark = each("\n", "\r", "\u{1b}", "\u{202e}")
+  (first, second) = (defending("A{mark}B", 400), defending("C{mark}D", 500))
+  expect advice_on([(first, 2, 0), (second, 1, 0)]).starts_with("""
+    ADVICE: make these changes.
+      A\u{fffd}B, from 2 to 1: territory, with C\u{fffd}D
+    Then these fish can share the tank:
+      A\u{fffd}B (1 fish)
+      C\u{fffd}D (1 fish)
+    Keep the water at:
+    """)
+  expect advice_on([(first, 3, 3)]).ends_with("stay: territory, with A\u{fffd}B\n")
+}
+
+test "all advice can be described" (tank: Tank, drawn: [(Species, Request); 4]) {
+  stock = List.filled_by(drawn.size, at => {
+    (species, request) = drawn[at]
+    (Species { ..species, name: "{at}" }, request.count, request.owned)
+  })
+
+  passes = report_on(stock.map(((species, count, _)) => (species, count)), tank).starts_with("PASS")
+  expect advice_on(stock, tank).contains("ADVICE: ") == not passes
 }
