@@ -27,7 +27,8 @@ with no bystanders: they fail on their own, and without any one of them the rest
     Remove any one of these species, and the rest of this list passes.
 
 A pass lists each species once, in the species table's order and spelling, with all its fish. A
-rejection shows one conflict, so run the command again after each change to the plan.
+rejection shows one conflict, so run the command again after each change to the plan, or ask for
+[advice](#advice).
 
 It exits with 0 for a pass, 1 for a rejection, 2 for a mistake in the input, and 3 if the verdict
 couldn't be written. If it's piped to a reader that has gone away, it exits with 141, as other
@@ -62,6 +63,49 @@ These limits apply, and a file that breaks one is an error:
 Measurements are exact, with up to two decimal places. Every limit includes its end: ranges that
 touch agree, territories may fill the floor, and a fish of exactly `largest_prey_cm` gets eaten.
 
+## Advice
+With `--advise`, a rejection is followed by the nearest plan that passes. The verdict and the exit
+code stay the same, and a pass gets no advice.
+
+    $ tmp/main --advise examples/tank.json examples/species.csv examples/wishes.csv
+    FAIL: shoal size
+      Neon tetra (3 fish): needs a shoal of at least 6
+    The shoal is too small.
+
+    ADVICE: make these changes.
+      Neon tetra, from 3 to 6: shoal size
+      Angelfish, from 2 to 0: predation, with Neon tetra
+    Then these fish can share the tank:
+      Neon tetra (6 fish, 3 owned)
+      Blue ram (2 fish)
+    Keep the water at:
+      temperature: 26 to 27 °C
+      pH: 5 to 7
+      hardness: 6 to 10 dGH
+
+**Fish already owned** go in an optional column of the proposal, `owned`: how many of that line's
+`count` are already in the tank. An empty cell means 0, and lines add up. Anything else but a whole
+number from 0 to the line's count is an error. Without `--advise`, the column is ignored.
+
+**The plan** may raise a count, lower it or leave a species out. It never adds a species, or goes
+below the number owned. Of all such plans that pass, it's chosen by these, in order:
+1. The most species kept.
+2. The fewest fish added and taken away, in total. A species left out counts all its fish.
+3. The least floor defended.
+4. More fish of the first species, in the table's order, on which the plans differ.
+
+**The reason** for a change is the rejection that the advised plan would get with just that species
+put back: at its `min_shoal` if it was left out, and otherwise at the count asked for.
+
+**If there's no advice,** the first of these that applies says why:
+
+    NO ADVICE: the list has more than 20 species.
+    NO ADVICE: the fish already owned can't all stay: predation, with Angelfish, Neon tetra
+    NO ADVICE: none of these species can live in this tank.
+
+The second gives the rejection of the owned species alone, each at its number owned, or at its
+`min_shoal` if that's more.
+
 ## The library
 In your own project, run `stet add DIR shop/stocking`, where DIR is this folder. Then write
 `import shop/stocking`, and import the other modules as in `import shop/stocking/rules`. They do no
@@ -70,10 +114,11 @@ input or output. [examples/demo.stet](examples/demo.stet) is a whole program tha
 | Module | What it offers |
 |-|-|
 | `stocking` | `check(tank, table, proposal)`, which gives `:accepted(pass)` or `:rejected(conflict)`. A `Pass { groups, water }` has the fish and the water to keep. `check` fails for a species that isn't in the table, or counts that overflow an Int |
+| `advice` | `advise(tank, table, proposal)`, which gives none for a pass, and otherwise `:revise(revision)`, `:too_many_species`, `:owned_conflict(conflict)` or `:nothing_fits`. A `Revision { changes, proposal, water }` has each `Change { species, from, to, reason }`, and the advised plan as a proposal. It fails when `check` does |
 | `rules` | `Tank`, `Rule`, and `Conflict { rule, groups }`, with the rules as the proofs state them |
-| `species`, `water`, `plans` | `Species`, `SpeciesTable`, `Water`, `Range`, and `Request`, which is a line of a proposal |
-| `formats` | `read_tank`, `read_species` and `read_proposal`, for text in the formats above |
-| `report` | `describe(tank, verdict)`, the text that the command prints |
+| `species`, `water`, `plans` | `Species`, `SpeciesTable`, `Water`, `Range`, and `Request { species, count, owned }`, which is a line of a proposal. `owned` is 0 unless it's given |
+| `formats` | `read_tank`, `read_species` and `read_proposal`, for text in the formats above. For advice, use `read_proposal_with_owned`, since `read_proposal` ignores that column |
+| `report` | `describe(tank, verdict)` and `describe_advice(advice)`, the texts that the command prints |
 
 ## What's proved
 These hold for every tank, table and proposal that's given to `stocking.check`:
@@ -96,8 +141,9 @@ These hold for every tank, table and proposal that's given to `stocking.check`:
 A `SpeciesTable` keeps its rows in the order given, and refuses just those that repeat a name.
 
 If the command is given three files, with no `--help`, and exits with 0 or 1, it has printed
-`report.describe` of the library's verdict on what its readers returned, and nothing else. It's 0
-just if that's a pass, and a pass always has at least one fish.
+`report.describe` of the library's verdict on what its readers returned. With `--advise`, a blank line
+and `report.describe_advice` follow if the library has advice. It has printed nothing else. It's 0
+just if the verdict is a pass, and a pass always has at least one fish.
 
 ## Where the proofs stop
 These are only tested:

@@ -1,9 +1,10 @@
-// stocking TANK SPECIES PROPOSAL
+// stocking [--advise] TANK SPECIES PROPOSAL
 //
-// Reads the three files, asks the library for a verdict and prints it.
+// Reads the three files, asks the library for a verdict, and for advice if it's wanted, and prints.
 import cli
 import io
 import system
+import ../advice
 import ../formats { FormatError }
 import ../report
 import ../stocking
@@ -13,6 +14,10 @@ data Options {
   tank: cli.File,      // the tank, as JSON
   species: cli.File,   // the species table, as CSV
   proposal: cli.File,  // the species and head counts wanted, as CSV
+
+  // after a rejection, show the nearest plan that passes, for up to 20 species,
+  // keeping the fish that the proposal's column "owned" says are in the tank
+  advise: Bool,
 }
 
 Options is cli.Cli { tank as "TANK", species as "SPECIES", proposal as "PROPOSAL" }
@@ -27,14 +32,27 @@ fn load<T: Owned>(file: cli.File, parse: fn(Str) -> T fails FormatError) -> T {
 
 // Returns true if the plan passes.
 fn run(options: Options) -> Bool {
-  // What's printed and what's returned are both the library's verdict on the three files.
+  // What's printed and what's returned are both the library's verdict on the three files. Nothing
+  // follows it but the library's advice on the same files, if that's wanted and there is any.
   claim if succeeds {
     any stocking.check(tank, known, proposal) returned verdict {
       (formats.read_tank returned tank)
         and (last formats.read_species returned read and identical(read, known))
-        and (formats.read_proposal returned proposal)
-        and io.printed() == report.describe(tank, verdict).bytes
         and result == (verdict is :accepted(_))
+        and if options.advise {
+          (formats.read_proposal_with_owned returned proposal)
+            and advice.advise(tank, known, proposal) returns offered
+            and io.printed()
+              == report.describe(tank, verdict).bytes
+                + if offered is some(given) {
+                  "\n".bytes + report.describe_advice(given).bytes
+                } else {
+                  []
+                }
+        } else {
+          (formats.read_proposal returned proposal)
+            and io.printed() == report.describe(tank, verdict).bytes
+        }
     }
   }
 
@@ -45,7 +63,12 @@ fn run(options: Options) -> Bool {
 
   tank = load(options.tank, formats.read_tank)
   known = load(options.species, formats.read_species)
-  proposal = load(options.proposal, formats.read_proposal)
+  proposal = if options.advise {
+    load(options.proposal, formats.read_proposal_with_owned)
+  } else {
+    load(options.proposal, formats.read_proposal)
+  }
+
   if proposal.is_empty() {
     fail Failure.bad_input(
       "{options.proposal.path()}: there are no fish "
@@ -53,11 +76,16 @@ fn run(options: Options) -> Bool {
     )
   }
 
-  verdict = stocking.check(tank, known, proposal) catch e {
+  (verdict, offered) = (
+    stocking.check(tank, known, proposal),
+    if options.advise { advice.advise(tank, known, proposal) } else { none },
+  ) catch e {
     fail Failure.bad_input("{options.proposal.path()}: {e}")
   }
 
-  io.with_stdout(add => add(report.describe(tank, verdict))) catch e {
+  var text = report.describe(tank, verdict)
+  if offered is some(given) { text += "\n" + report.describe_advice(given) }
+  io.with_stdout(add => add(text)) catch e {
     fail Failure.output_lost("the output is incomplete: {e}")
   }
 

@@ -209,3 +209,198 @@ test "a reader that goes away ends the tool with 141" with scenarios {
     expect process.wait_for_exit(1m) == 141
   })
 }
+
+// ## Advice
+fn advise_on(proposal: Str) -> CommandResult {
+  write_file("wanted.csv", proposal)
+  run_command("--advise tank.json species.csv wanted.csv")
+}
+
+test "advice follows the rejection, and mends every conflict at once" with scenarios {
+  proposal =
+    "species,count\nAngelfish,2\nNeon tetra,3\nBlue ram,2\nBronze cory,2\nBristlenose pleco,1\n"
+  expected = """
+    FAIL: shoal size
+      Neon tetra (3 fish): needs a shoal of at least 6
+    The shoal is too small.
+
+    ADVICE: make these changes.
+      Neon tetra, from 3 to 6: shoal size
+      Bronze cory, from 2 to 5: shoal size
+      Angelfish, from 2 to 0: predation, with Neon tetra
+    Then these fish can share the tank:
+      Neon tetra (6 fish)
+      Bronze cory (5 fish)
+      Blue ram (2 fish)
+      Bristlenose pleco (1 fish)
+    Keep the water at:
+      temperature: 26 to 27 °C
+      pH: 6 to 7
+      hardness: 6 to 10 dGH
+
+    """
+  with_shop(() => {
+    expect advise_on(proposal) == CommandResult { exit_code: 1, stdout: expected }
+  })
+}
+
+test "advice keeps the owned fish of every line" with scenarios {
+  proposal = """
+    species,count,owned
+    Angelfish,1,1
+    Neon tetra,3,
+    Blue ram,2,0
+    Bronze cory,2,2
+    Bristlenose pleco,1,
+    ANGELFISH,1,1
+    """
+  expected = """
+    FAIL: shoal size
+      Neon tetra (3 fish): needs a shoal of at least 6
+    The shoal is too small.
+
+    ADVICE: make these changes.
+      Neon tetra, from 3 to 0: predation, with Angelfish
+      Bronze cory, from 2 to 5: shoal size
+      Blue ram, from 2 to 1: territory, with Angelfish
+      Bristlenose pleco, from 1 to 0: territory, with Angelfish, Blue ram
+    Then these fish can share the tank:
+      Bronze cory (5 fish, 2 owned)
+      Angelfish (2 fish, 2 owned)
+      Blue ram (1 fish)
+    Keep the water at:
+      temperature: 26 to 27 °C
+      pH: 6 to 7
+      hardness: 6 to 10 dGH
+
+    """
+  with_shop(() => {
+    expect advise_on(proposal) == CommandResult { exit_code: 1, stdout: expected }
+  })
+}
+
+test "advice on a trillion fish is as quick as on a few" with scenarios {
+  rows = """
+    Shell dweller,24,28,7,9,8,25,1,100,4,0
+    Rock goby,22,28,7,9,8,25,2,100,8,0
+    Julie,24,28,7,9,8,25,1,150,10,0
+    Pea puffer,22,28,6.5,8,5,20,1,0,2.5,2.5
+    """
+  proposal =
+    "species,count\nPea puffer,4\nJulie,3\nRock goby,1000000000000\nShell dweller,1000000000000\n"
+  expected = """
+    FAIL: territory
+      Shell dweller (1000000000000 fish): defends 100 cm² each, 100000000000000 cm² in all
+    That takes 100000000000000 cm² of floor, and the tank has 1000 cm².
+
+    ADVICE: make these changes.
+      Shell dweller, from 1000000000000 to 6: territory
+      Rock goby, from 1000000000000 to 2: territory
+      Julie, from 3 to 1: territory, with Shell dweller
+      Pea puffer, from 4 to 1: predation
+    Then these fish can share the tank:
+      Shell dweller (6 fish)
+      Rock goby (2 fish)
+      Julie (1 fish)
+      Pea puffer (1 fish)
+    Keep the water at:
+      temperature: 24 to 28 °C
+      pH: 7 to 8
+      hardness: 8 to 20 dGH
+
+    """
+  with_shop(() => {
+    write_file("tank.json", `{ "floor_cm2": 1000 }`)
+    write_file("species.csv", concat([species, rows]))
+    expect advise_on(proposal) == CommandResult { exit_code: 1, stdout: expected }
+  })
+}
+
+test "there's no advice if the owned fish can't all stay" with scenarios {
+  expected = """
+    FAIL: predation
+      Angelfish (1 fish): eats fish of up to 4 cm
+      Neon tetra (8 fish): grows to 3.5 cm
+    Angelfish can eat Neon tetra.
+    Remove any one of these species, and the rest of this list passes.
+
+    NO ADVICE: the fish already owned can't all stay: predation, with Angelfish, Neon tetra
+
+    """
+  with_shop(() => {
+    expect advise_on("species,count,owned\nNeon tetra,8,2\nBronze cory,6,\nAngelfish,1,1\n")
+      == CommandResult { exit_code: 1, stdout: expected }
+  })
+}
+
+test "there's no advice if only an empty tank would pass" with scenarios {
+  expected = """
+    FAIL: territory
+      Angelfish (1 fish): defends 500 cm² each, 500 cm² in all
+    That takes 500 cm² of floor, and the tank has 400 cm².
+
+    NO ADVICE: none of these species can live in this tank.
+
+    """
+  with_shop(() => {
+    write_file(
+      "tank.json",
+      `{ "floor_cm2": 400, "water": { "hardness": { "min": 6, "max": 12 } } }`,
+    )
+    expect advise_on("species,count\nBlack molly,3\nAngelfish,1\n")
+      == CommandResult { exit_code: 1, stdout: expected }
+  })
+}
+
+test "a pass gets no advice, and doesn't show what's owned" with scenarios {
+  expected = """
+    PASS: these fish can share the tank.
+      Neon tetra (10 fish)
+      Blue ram (2 fish)
+    Keep the water at:
+      temperature: 26 to 27 °C
+      pH: 5 to 7
+      hardness: 6 to 10 dGH
+
+    """
+  with_shop(() => {
+    expect advise_on("species,count,owned\nBlue ram,2,\nNeon tetra,10,6\n")
+      == CommandResult { stdout: expected }
+  })
+}
+
+test "with advice, a bad number owned is a mistake even in a plan that would pass" with scenarios {
+  with_shop(() => {
+    expect advise_on("species,count,owned\nNeon tetra,10,\nBronze cory,6,7\n")
+      == refusal("wanted.csv: owned: must be from 0 to the line's count, on line 3")
+  })
+}
+
+test "without advice, the number owned is ignored" with scenarios {
+  expected = """
+    FAIL: shoal size
+      Neon tetra (3 fish): needs a shoal of at least 6
+    The shoal is too small.
+
+    """
+  with_shop(() => {
+    expect run_on("species,count,owned\nNeon tetra,3,yes\nBronze cory,6,7\n")
+      == CommandResult { exit_code: 1, stdout: expected }
+  })
+}
+
+test "any other mistake is the same with advice as without" with scenarios {
+  most = Int.max_value()
+  lines = each("", "Neon,6,", "Goldfish,0,0", "Goldfish,1", "Goldfish,{most},{most}\nGoldfish,1,1")
+  with_shop(() => {
+    without = run_on("species,count,owned\n{lines}")
+    expect without.exit_code == 2 and advise_on("species,count,owned\n{lines}") == without
+  })
+}
+
+test "the help explains advice" with scenarios {
+  with_shop(() => {
+    help = run_command("--help").stdout
+    expect help.contains("--advise") and help.contains("nearest plan") and help.contains("owned")
+  })
+}

@@ -1,0 +1,4 @@
+species,count,owned
+Angelfish,2,
+Neon tetra,3,3
+Blue ram,2,
