@@ -25,3 +25,9 @@ code=0
 [ $code = 1 ]
 grep -q '^FAIL: territory' out
 [ "$(grep -c '^  Fish ' out)" = $count ]
+
+# Advice is refused before any search begins.
+code=0
+"$PROGRAM" --advise short.json species.csv proposal.csv > out || code=$?
+[ $code = 1 ]
+[ "$(tail -n 1 out)" = 'NO ADVICE: the list has more than 20 species.' ]
