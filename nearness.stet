@@ -1,0 +1,85 @@
+// Which plans advice may choose from, and which of two is nearer. This is only for claims. A plan
+// here is a count for each wish, in the table's order, with 0 for a species that's left out.
+import ./nearest { Wish }
+import ./rules { Tank }
+import ./species { Species }
+import ./water { Condition, Water }
+
+pub spec fn waters_meet(a: Water, b: Water) -> Bool {
+  every condition: Condition {
+    a.range(condition).min <= b.range(condition).max
+      and b.range(condition).min <= a.range(condition).max
+  }
+}
+
+pub spec fn is_good_count(tank: Tank, wish: Wish, count: Int) -> Bool {
+  if count == 0 { return wish.owned == 0 }
+
+  count >= wish.owned
+    and count >= wish.species.min_shoal
+    and (count == 1 or wish.species.adult_size > wish.species.largest_prey)
+    and waters_meet(tank.water, wish.species.water)
+}
+
+pub spec fn are_good_tankmates(a: Species, b: Species) -> Bool {
+  a.adult_size > b.largest_prey and b.adult_size > a.largest_prey and waters_meet(a.water, b.water)
+}
+
+// The counts, which may be for just the first few wishes, keep the owned fish and break no rule.
+pub spec fn is_good_so_far(tank: Tank, wishes: [Wish], counts: [Int]) -> Bool {
+  counts.size <= wishes.size
+    and (every at in 0..counts.size { is_good_count(tank, wishes[at], counts[at]) })
+    and (every b in 0..counts.size {
+      every a in 0..b {
+        if counts[a] > 0 and counts[b] > 0 {
+          are_good_tankmates(wishes[a].species, wishes[b].species)
+        }
+      }
+    })
+    and floor_taken(wishes, counts) <= tank.floor.units
+}
+
+pub spec fn is_allowed(tank: Tank, wishes: [Wish], counts: [Int]) -> Bool {
+  counts.size == wishes.size and is_good_so_far(tank, wishes, counts)
+}
+
+// In hundredths of a square centimeter.
+pub spec fn floor_taken(wishes: [Wish], counts: [Int]) -> Int {
+  require counts.size <= wishes.size
+
+  range_list(0, counts.size).sum(at => counts[at] * wishes[at].species.territory.units)
+}
+
+pub spec fn species_kept(counts: [Int]) -> Int { counts.count(count => count > 0) }
+
+pub spec fn distance(a: Int, b: Int) -> Int { max(a - b, b - a) }
+
+pub spec fn fish_moved(wishes: [Wish], counts: [Int]) -> Int {
+  require counts.size <= wishes.size
+
+  range_list(0, counts.size).sum(at => distance(counts[at], wishes[at].asked))
+}
+
+// `a` has more fish of the first species on which the plans differ.
+pub spec fn has_more_first(a: [Int], b: [Int]) -> Bool {
+  require a.size == b.size
+
+  any at in 0..a.size {
+    a[at] > b[at] and every earlier in 0..at { a[earlier] == b[earlier] }
+  }
+}
+
+pub spec fn is_nearer(a: [Int], b: [Int], wishes: [Wish]) -> Bool {
+  require a.size == wishes.size, b.size == wishes.size
+
+  if species_kept(a) != species_kept(b) { return species_kept(a) > species_kept(b) }
+  if fish_moved(wishes, a) != fish_moved(wishes, b) {
+    return fish_moved(wishes, a) < fish_moved(wishes, b)
+  }
+
+  if floor_taken(wishes, a) != floor_taken(wishes, b) {
+    return floor_taken(wishes, a) < floor_taken(wishes, b)
+  }
+
+  has_more_first(a, b)
+}
