@@ -2,12 +2,20 @@
 
 pub module
 
-import ./nearest { Wish, nearest_counts }
-import ./plans { Plan, ProposalError, Request }
-import ./rules { Conflict, Tank }
+part proofs/advice
+
+import ./nearest { nearest_counts }
+import ./nearness {
+  adds_no_species, are_good_tankmates, counts_in, distance, fish_moved, floor_taken, is_allowed,
+  is_good_count, is_nearer, is_nearest, keeps_owned, species_kept, sums_up, waters_meet,
+}
+import ./plans { Group, Plan, ProposalError, Request, asked_for, is_readable, owned_in }
+import ./rules { Conflict, Tank, floor_defended, obeys, passes, suits, threatens }
 import ./species { HeadCount, Species, SpeciesTable, key_of }
-import ./stocking { check, judge }
-import ./water { Water }
+import ./stocking { check }
+import ./water { Condition, Water }
+
+pub type Wish = nearest.Wish
 
 // The search tries sets of species, so each one more would double its time.
 pub const max_species = 20
@@ -27,16 +35,44 @@ pub data Change { species: Species, from: HeadCount, to: Int, reason: Conflict }
 
 // Returns none if the proposal passes as it is. Fails just when `stocking.check` does.
 pub fn advise(tank: Tank, known: SpeciesTable, proposal: [Request]) -> Advice? fails ProposalError {
-  plan = Plan(known, proposal)
-  if judge(tank, plan) is :accepted(_) { return none }
-  if plan.groups.size > max_species { return :too_many_species }
+  claim never panics except ["deep recursion"]
+  claim terminates
+  claim succeeds == is_readable(known, proposal)
+  claim if check(tank, known, proposal) returns verdict
+      and wishes_of(known, proposal) returns wishes {
+    succeeds
+      and if verdict is :accepted(_) {
+        result is none
+      } else if wishes.size > 20 {
+        result == :too_many_species
+      } else {
+        advice_on(tank, known, wishes) returns advice and result == advice
+      }
+  }
 
-  advice_on(tank, known, wishes_of(plan, proposal))
+  if check(tank, known, proposal) is :accepted(_) { return none }
+
+  wishes = wishes_of(known, proposal)
+  if wishes.size > max_species { return :too_many_species }
+  advice_on(tank, known, wishes)
 }
 
-fn wishes_of(plan: Plan, proposal: [Request]) -> List<Wish> {
+fn wishes_of(known: SpeciesTable, proposal: [Request]) -> List<Wish> {
+  claim never panics
+  claim succeeds == is_readable(known, proposal)
+  claim if succeeds { sums_up(result, known, proposal) }
+  claim if succeeds {
+    are_rows(result, known) and adds_no_species(proposal, result)
+  }
+
+  plan = Plan(known, proposal)
   var owned = Map<Text, Int>()
-  for request in proposal {
+  for at, request in proposal {
+    invariant every key: Text { (owned.get(key) else 0) == owned_in(proposal[..at], key) }
+    invariant every key: Text { owned.has(key) == (asked_for(proposal[..at], key) > 0) }
+
+    prove owned_in(proposal[..at + 1], key_of(request.species))
+      <= asked_for(proposal, key_of(request.species))
     owned.get_or_insert(key_of(request.species), 0) += request.owned
   }
 
@@ -48,25 +84,93 @@ fn wishes_of(plan: Plan, proposal: [Request]) -> List<Wish> {
 }
 
 fn advice_on(tank: Tank, known: SpeciesTable, wishes: [Wish]) -> Advice {
-  counts = nearest_counts(tank, wishes) else {
-    owned_alone = wishes.map(wish => if wish.owned > 0 { Int(wish.fewest()) } else { 0 })
-    return :owned_conflict(rejection(tank, known, proposal_for(wishes, owned_alone)))
+  proved require are_rows(wishes, known)
+  claim never panics except ["deep recursion"]
+  claim succeeds and result is not :too_many_species
+  claim if succeeds and result is :revise(revision) {
+    check(tank, known, revision.proposal) returns :accepted(pass) and pass.water == revision.water
   }
 
-  if counts.all(count => count == 0) { return :nothing_fits }
+  claim if succeeds and result is :revise(revision) {
+    not revision.proposal.is_empty()
+      and adds_no_species(revision.proposal, wishes)
+      and keeps_owned(revision.proposal, wishes)
+      and lists_changes(revision.changes, wishes, counts_in(revision.proposal, wishes))
+  }
+
+  claim if succeeds and result is :nothing_fits {
+    every wish in wishes { wish.owned == 0 }
+  }
+
+  // Nothing that a customer could type in instead shows the advice to be wrong.
+  claim every rival: List<Request> {
+    if adds_no_species(rival, wishes)
+        and keeps_owned(rival, wishes)
+        and check(tank, known, rival) returns :accepted(_) {
+      succeeds and stands_against(result, rival, wishes)
+    }
+  } by {
+    passing_rival_is_allowed(tank, known, wishes, rival)
+  }
+
+  counts = nearest_counts(tank, wishes) else {
+    owned_alone = wishes.map(wish => if wish.owned > 0 { Int(wish.fewest()) } else { 0 })
+    return :owned_conflict(rejection(tank, known, wishes, owned_alone))
+  }
+
+  if counts.all(count => count == 0) {
+    proof only_empty_plans_are_allowed(tank, wishes, counts)
+    return :nothing_fits
+  }
 
   proposal = proposal_for(wishes, counts)
+  prove counts_in(proposal, wishes) == counts
+  proof check_agrees(tank, known, wishes, counts, proposal)
   :accepted(pass) = check(tank, known, proposal) else panic("the nearest plan passes")
   :revise(Revision { changes: changes(tank, known, wishes, counts), proposal, water: pass.water })
 }
 
+// `rival` passes, keeps the owned fish and adds no species.
+pub spec fn stands_against(advice: Advice, rival: [Request], wishes: [Wish]) -> Bool {
+  match advice {
+    :revise(revision) =>
+      not is_nearer(counts_in(rival, wishes), counts_in(revision.proposal, wishes), wishes)
+    :nothing_fits => rival.is_empty()
+    :too_many_species | :owned_conflict(_) => false
+  }
+}
+
+// There's a change for just the species whose counts aren't those asked for, with both numbers.
+pub spec fn lists_changes(listed: [Change], wishes: [Wish], counts: [Int]) -> Bool {
+  counts.size <= wishes.size
+    and (every change in listed {
+      any at in 0..counts.size {
+        change.species == wishes[at].species
+          and change.from == wishes[at].asked
+          and change.to == counts[at]
+          and change.from != change.to
+      }
+    })
+    and every at in 0..counts.size {
+      counts[at] == wishes[at].asked
+        or any change in listed { change.species == wishes[at].species }
+    }
+}
+
 fn changes(tank: Tank, known: SpeciesTable, wishes: [Wish], counts: [Int]) -> List<Change> {
+  proved require are_rows(wishes, known), is_nearest(counts, tank, wishes)
+  claim never panics
+  claim succeeds and lists_changes(result, wishes, counts)
+
   var found = List<Change>()
   for at, wish in wishes {
+    invariant found.size <= at and lists_changes(found, wishes, counts[..at])
+
     if counts[at] == wish.asked { continue }
     var put_back = copy counts
     put_back[at] = if counts[at] == 0 { wish.species.min_shoal } else { wish.asked }
-    reason = rejection(tank, known, proposal_for(wishes, put_back))
+    proof putting_back_is_nearer(wishes, counts, put_back, at)
+    reason = rejection(tank, known, wishes, put_back)
     found.push(Change { species: wish.species, from: wish.asked, to: counts[at], reason })
   }
 
@@ -75,8 +179,18 @@ fn changes(tank: Tank, known: SpeciesTable, wishes: [Wish], counts: [Int]) -> Li
 
 // Writes out the plan that has these counts, with no line for a species that's left out.
 fn proposal_for(wishes: [Wish], counts: [Int]) -> List<Request> {
+  proved require counts.size == wishes.size, wishes.all_distinct(wish => key_of(wish.species.name))
+  proved require every at in 0..wishes.size { counts[at] >= wishes[at].owned }
+  claim never panics
+  claim is_written_out(result, wishes, counts)
+
   var lines = List<Request>()
   for at, wish in wishes {
+    invariant lines.size <= at and adds_no_species(lines, wishes)
+    invariant every row in 0..wishes.size {
+      asked_for(lines, key_of(wishes[row].species.name)) == if row < at { counts[row] } else { 0 }
+    }
+
     if counts[at] > 0 {
       lines.push(Request { species: wish.species.name, count: counts[at], owned: wish.owned })
     }
@@ -85,8 +199,15 @@ fn proposal_for(wishes: [Wish], counts: [Int]) -> List<Request> {
   lines
 }
 
-// This is only for a plan that keeps the owned fish, and is nearer than any such plan that passes.
-fn rejection(tank: Tank, known: SpeciesTable, proposal: [Request]) -> Conflict {
+fn rejection(tank: Tank, known: SpeciesTable, wishes: [Wish], counts: [Int]) -> Conflict {
+  proved require are_rows(wishes, known), counts.size == wishes.size
+  proved require every at in 0..wishes.size { counts[at] >= wishes[at].owned }
+  proved require not is_allowed(tank, wishes, counts)
+  claim never panics
+  claim succeeds
+
+  proposal = proposal_for(wishes, counts)
+  proof check_agrees(tank, known, wishes, counts, proposal)
   :rejected(conflict) = check(tank, known, proposal) else panic("the search missed a plan")
   conflict
 }

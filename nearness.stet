@@ -1,9 +1,33 @@
 // Which plans advice may choose from, and which of two is nearer. This is only for claims. A plan
 // here is a count for each wish, in the table's order, with 0 for a species that's left out.
 import ./nearest { Wish }
+import ./plans { Request, asked_for, owned_in, rows_named }
 import ./rules { Tank }
-import ./species { Species }
+import ./species { Species, SpeciesTable, key_of }
 import ./water { Condition, Water }
+
+// There's a wish for each species of the proposal, in the table's order, with its lines added up.
+pub spec fn sums_up(wishes: [Wish], known: SpeciesTable, proposal: [Request]) -> Bool {
+  wishes.map(wish => wish.species) == rows_named(known, proposal).map(row => row.value)
+    and every wish in wishes {
+      wish.asked == asked_for(proposal, key_of(wish.species.name))
+        and wish.owned == owned_in(proposal, key_of(wish.species.name))
+    }
+}
+
+pub spec fn counts_in(lines: [Request], wishes: [Wish]) -> [Int] {
+  wishes.map(wish => asked_for(lines, key_of(wish.species.name)))
+}
+
+pub spec fn adds_no_species(lines: [Request], wishes: [Wish]) -> Bool {
+  every line in lines {
+    any wish in wishes { key_of(wish.species.name) == key_of(line.species) }
+  }
+}
+
+pub spec fn keeps_owned(lines: [Request], wishes: [Wish]) -> Bool {
+  every wish in wishes { asked_for(lines, key_of(wish.species.name)) >= wish.owned }
+}
 
 pub spec fn waters_meet(a: Water, b: Water) -> Bool {
   every condition: Condition {
@@ -82,4 +106,10 @@ pub spec fn is_nearer(a: [Int], b: [Int], wishes: [Wish]) -> Bool {
   }
 
   has_more_first(a, b)
+}
+
+pub spec fn is_nearest(counts: [Int], tank: Tank, wishes: [Wish]) -> Bool {
+  is_allowed(tank, wishes, counts) and every rival: List<Int> {
+    if is_allowed(tank, wishes, rival) { not is_nearer(rival, counts, wishes) }
+  }
 }

@@ -33,6 +33,13 @@ pub spec fn asked_for(proposal: [Request], key: Str) -> Int {
   proposal.sum(request => if key_of(request.species) == key { request.count } else { 0 })
 }
 
+// How many of those are already owned.
+pub spec fn owned_in(proposal: [Request], key: Str) -> Int {
+  claim 0 <= result <= asked_for(proposal, key)
+
+  proposal.sum(request => if key_of(request.species) == key { request.owned } else { 0 })
+}
+
 // Every species is in the table, and its head count fits in an Int.
 pub spec fn is_readable(known: SpeciesTable, proposal: [Request]) -> Bool {
   every request in proposal {
