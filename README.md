@@ -138,12 +138,25 @@ These hold for every tank, table and proposal that's given to `stocking.check`:
   eaten. Nor does a rejection blame a temperature, pH or hardness that its species and the tank
   could share. harm.stet says these apart from the rules in rules.stet, in case one is misstated.
 
+These hold for every tank, table and proposal that's given to `advice.advise`:
+- It always ends, and never panics, given enough memory and stack. It fails exactly when `check`
+  does.
+- A pass gets no advice. A rejection always gets an answer, which is that the list is too long
+  exactly when it has more than 20 species.
+- The advised plan, given to `check` as a proposal, passes with the water that's advised. It isn't
+  empty, keeps every owned fish and adds no species.
+- No proposal that passes, keeps the owned fish and adds no species comes before it in the order
+  above. If any such proposal has a fish in it, a list of up to 20 species gets a plan.
+- The changes name just the species whose counts differ, with the count asked for and the count
+  advised.
+- Reordering the proposal changes neither the advice nor a letter of its text.
+
 A `SpeciesTable` keeps its rows in the order given, and refuses just those that repeat a name.
 
 If the command is given three files, with no `--help`, and exits with 0 or 1, it has printed
-`report.describe` of the library's verdict on what its readers returned. With `--advise`, a blank line
-and `report.describe_advice` follow if the library has advice. It has printed nothing else. It's 0
-just if the verdict is a pass, and a pass always has at least one fish.
+`report.describe` of the library's verdict on what its readers returned. With `--advise`, a blank
+line and `report.describe_advice` follow if the library has advice. It has printed nothing else.
+It's 0 just if the verdict is a pass, and a pass always has at least one fish.
 
 ## Where the proofs stop
 These are only tested:
@@ -153,12 +166,17 @@ These are only tested:
   With a stray quote or a line break in their notes, they have to be refused at that line.
 - **The words and numbers of the report,** and that no name can add a line to it. The text of a
   pass is compared with the fish in generated proposals, and its water is read back.
+- **The rest of the advice:** which conflict is given as a reason, the order of its two lists, the
+  numbers owned that it shows, and its words. Generated lists have their reasons compared with
+  `check`'s.
 - **Errors' messages,** and which of 2, 3 and 141 the command exits with.
 - **Adding the library to another project.** A script does so, and runs the demo there.
 - **Size.** A script runs a plan of 200,000 species. It takes about a third of a second, which was
-  measured by hand.
+  measured by hand. Another gives two seconds each to the slowest lists of 20 species that we could
+  think of, with the largest head counts. Their advice takes about 0.15 s.
 
-Verdicts, and the conflict shown, are also compared with a slow, separate model of the rules.
+Verdicts, and the conflict shown, are also compared with a slow, separate model of the rules. The
+nearest plan is compared with a model that tries every count.
 
 The ranges of numbers, and that no name is blank, are checked at run time. In a file, a bad value is
 an error. Code that builds one, such as a `Range` with its ends swapped, panics if it compiles.

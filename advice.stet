@@ -7,12 +7,12 @@ part proofs/advice
 import ./nearest { nearest_counts }
 import ./nearness {
   adds_no_species, are_good_tankmates, counts_in, distance, fish_moved, floor_taken, is_allowed,
-  is_good_count, is_nearer, is_nearest, keeps_owned, species_kept, sums_up, waters_meet,
+  is_good_count, is_nearer, is_nearest, keeps_owned, respects, species_kept, sums_up, waters_meet,
 }
-import ./plans { Group, Plan, ProposalError, Request, asked_for, is_readable, owned_in }
+import ./plans { Group, Plan, ProposalError, Request, asked_for, is_readable, owned_in, rows_named }
 import ./rules { Conflict, Tank, floor_defended, obeys, passes, suits, threatens }
 import ./species { HeadCount, Species, SpeciesTable, key_of }
-import ./stocking { check }
+import ./stocking { check, verdict_ignores_order }
 import ./water { Condition, Water }
 
 pub type Wish = nearest.Wish
@@ -55,6 +55,43 @@ pub fn advise(tank: Tank, known: SpeciesTable, proposal: [Request]) -> Advice? f
   wishes = wishes_of(known, proposal)
   if wishes.size > max_species { return :too_many_species }
   advice_on(tank, known, wishes)
+}
+
+pub proof fn advice_is_nearest(
+  tank: Tank,
+  known: SpeciesTable,
+  proposal: [Request],
+  rival: List<Request>,
+) {
+  require respects(rival, proposal)
+  claim if advise(tank, known, proposal) returns some(advice)
+      and check(tank, known, rival) returns :accepted(_) {
+    wishes_of(known, proposal) returns wishes
+      and (wishes.size > 20 and advice is :too_many_species
+        or stands_against(advice, rival, wishes))
+  }
+
+  if wishes_of(known, proposal) returns wishes {
+    prove adds_no_species(rival, wishes)
+    prove keeps_owned(rival, wishes)
+  }
+}
+
+pub proof fn advice_ignores_order(tank: Tank, known: SpeciesTable, a: [Request], b: [Request]) {
+  require is_permutation(a, b)
+  claim if advise(tank, known, a) returns first and advise(tank, known, b) returns second {
+    first == second
+  }
+
+  verdict_ignores_order(tank, known, a, b)
+  if wishes_of(known, a) returns first and wishes_of(known, b) returns second {
+    prove every key: Text {
+      asked_for(a, key) == asked_for(b, key) and owned_in(a, key) == owned_in(b, key)
+    }
+
+    prove rows_named(known, a) == rows_named(known, b)
+    prove first == second
+  }
 }
 
 fn wishes_of(known: SpeciesTable, proposal: [Request]) -> List<Wish> {

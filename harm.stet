@@ -1,10 +1,13 @@
-// What must never happen to a customer who follows a verdict. These claims are about the lines of
-// the proposal and the fields of the table. They use nothing from rules.stet but its types, and
-// don't use `Water.range`, so a slip that's made in both a rule and its code still breaks one.
+// What must never happen to a customer who follows a verdict or advice. These claims are about the
+// lines of the proposal and the fields of the table. They use nothing from rules.stet but its
+// types, and don't use `Water.range`, so a slip that's made in both a rule and its code still
+// breaks one.
 part proofs/harm
 
+import ./advice { advice_ignores_order, advice_is_nearest, advise }
+import ./nearness { respects }
 import ./plans { Group, Plan, Request, asked_for }
-import ./report { describe }
+import ./report { describe, describe_advice }
 import ./rules { Tank, suits }
 import ./species { Species, SpeciesTable, key_of }
 import ./stocking { check, is_all_that_suits, verdict_ignores_order }
@@ -128,4 +131,44 @@ pub proof fn no_fish_is_crowded_out(tank: Tank, known: SpeciesTable, proposal: [
   }
 
   if Plan(known, proposal) returns plan { floor_by_lines(plan.groups, known, proposal) }
+}
+
+// The claims above then cover the advised plan too.
+pub proof fn no_advice_fails_or_loses_a_fish(tank: Tank, known: SpeciesTable, proposal: [Request]) {
+  claim if advise(tank, known, proposal) returns some(:revise(revision)) {
+    respects(revision.proposal, proposal)
+      and check(tank, known, revision.proposal) returns :accepted(pass)
+      and pass.water == revision.water
+      and not pass.groups.is_empty()
+  }
+}
+
+// Nobody is sent away while there's a plan for them, such as `plan`.
+pub proof fn no_plan_is_denied(
+  tank: Tank,
+  known: SpeciesTable,
+  proposal: [Request],
+  plan: List<Request>,
+) {
+  require not plan.is_empty(), respects(plan, proposal)
+  claim if check(tank, known, plan) returns :accepted(_)
+      and advise(tank, known, proposal) returns some(advice) {
+    advice is :revise(_) or advice is :too_many_species
+  }
+
+  advice_is_nearest(tank, known, proposal, plan)
+}
+
+pub proof fn no_order_changes_a_letter_of_advice(
+  tank: Tank,
+  known: SpeciesTable,
+  a: [Request],
+  b: [Request],
+) {
+  require is_permutation(a, b)
+  claim if advise(tank, known, a) returns some(first) and advise(tank, known, b) returns second {
+    second is some(same) and describe_advice(first) == describe_advice(same)
+  }
+
+  advice_ignores_order(tank, known, a, b)
 }

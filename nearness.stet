@@ -6,6 +6,13 @@ import ./rules { Tank }
 import ./species { Species, SpeciesTable, key_of }
 import ./water { Condition, Water }
 
+// The plan has every fish that the customer owns, and no species that they didn't ask for.
+pub spec fn respects(plan: [Request], proposal: [Request]) -> Bool {
+  (every line in proposal {
+    asked_for(plan, key_of(line.species)) >= owned_in(proposal, key_of(line.species))
+  }) and every line in plan { asked_for(proposal, key_of(line.species)) > 0 }
+}
+
 // There's a wish for each species of the proposal, in the table's order, with its lines added up.
 pub spec fn sums_up(wishes: [Wish], known: SpeciesTable, proposal: [Request]) -> Bool {
   wishes.map(wish => wish.species) == rows_named(known, proposal).map(row => row.value)
