@@ -57,14 +57,11 @@ proof fn floors_agree(groups: [Group], wishes: [Wish], counts: [Int]) {
   decreases counts.size
   claim floor_defended(groups) == floor_taken(wishes, counts)
 
-  if counts.size == 0 {
-    if groups.size > 0 { prove groups.has(groups[0]) }
-  } else {
+  if counts.size > 0 {
     last = counts.size - 1
     prove floor_taken(wishes, counts)
       == floor_taken(wishes, counts[..last]) + counts[last] * wishes[last].species.territory.units
     if groups.find_where(group => group.species == wishes[last].species) is some(at) {
-      prove groups[at].count == counts[last]
       floors_agree(groups.without(at), wishes, counts[..last])
     } else {
       floors_agree(groups, wishes, counts[..last])
@@ -78,11 +75,6 @@ proof fn passing_is_allowed(tank: Tank, groups: [Group], wishes: [Wish], counts:
   claim is_allowed(tank, wishes, counts)
 
   floors_agree(groups, wishes, counts)
-  prove every condition: Condition { obeys(tank, groups, :water(condition)) }
-  prove every group in groups { waters_meet(tank.water, group.species.water) }
-  prove every a in groups {
-    every b in groups { waters_meet(a.species.water, b.species.water) }
-  }
 }
 
 proof fn allowed_passes(tank: Tank, groups: [Group], wishes: [Wish], counts: [Int]) {
@@ -90,7 +82,6 @@ proof fn allowed_passes(tank: Tank, groups: [Group], wishes: [Wish], counts: [In
   claim passes(tank, groups)
 
   floors_agree(groups, wishes, counts)
-  prove every group in groups { waters_meet(tank.water, group.species.water) }
   prove every a in groups {
     every b in groups {
       waters_meet(a.species.water, b.species.water) and not threatens(a, b)
@@ -133,15 +124,7 @@ proof fn passing_rival_is_allowed(
   claim if check(tank, known, rival) returns :accepted(_) { is_allowed(tank, wishes, counts) }
   claim rival.is_empty() or species_kept(counts) > 0
 
-  prove every wish in wishes {
-    asked_for(rival, key_of(wish.species.name)) <= Int.max_value()
-  }
-
   check_agrees(tank, known, wishes, counts, rival)
-  if rival.first() is some(line) {
-    prove asked_for(rival, key_of(line.species)) > 0
-    prove any at in 0..counts.size { counts[at] > 0 }
-  }
 }
 
 proof fn only_empty_plans_are_allowed(tank: Tank, wishes: [Wish], counts: [Int]) {
@@ -149,8 +132,6 @@ proof fn only_empty_plans_are_allowed(tank: Tank, wishes: [Wish], counts: [Int])
   claim every rival: List<Int> {
     if is_allowed(tank, wishes, rival) { species_kept(rival) == 0 }
   }
-
-  prove species_kept(counts) == 0
 }
 
 // It keeps one more species, or else it moves fewer fish.
@@ -162,7 +143,6 @@ proof fn putting_back_is_nearer(wishes: [Wish], counts: [Int], put_back: [Int], 
   claim is_nearer(put_back, counts, wishes)
 
   if counts[at] > 0 {
-    prove species_kept(put_back) == species_kept(counts)
     prove fish_moved(wishes, put_back) < fish_moved(wishes, counts)
   }
 }

@@ -53,13 +53,7 @@ proof fn floor_after_change(wishes: [Wish], counts: [Int], at: Int, count: Int) 
 
   last = counts.size - 1
   floor_by_last(wishes, counts)
-  floor_by_last(wishes, counts.with_item_at(at, count))
-  if at < last {
-    floor_after_change(wishes, counts[..last], at, count)
-    prove counts.with_item_at(at, count)[..last] == counts[..last].with_item_at(at, count)
-  } else {
-    prove counts.with_item_at(at, count)[..last] == counts[..last]
-  }
+  if at < last { floor_after_change(wishes, counts[..last], at, count) }
 }
 
 proof fn floor_by_last(wishes: [Wish], counts: [Int]) {
@@ -89,23 +83,20 @@ proof fn served_is_nearest(tank: Tank, wishes: [Wish], counts: [Int], rival: [In
 
   claim not is_nearer(rival, counts, wishes)
 
-  free = tank.floor.units - floor_taken(wishes, counts)
   price = price_of(wishes, counts, wishes.size)
   prove every at in 0..wishes.size { is_no_dearer(wishes[at], price, counts[at], rival[at]) } by {
-    prove is_served(wishes, counts, free, at)
     count_is_cheapest(tank, wishes[at], price, counts[at], rival[at])
   }
 
   costs_add_up(wishes, price, counts, rival)
-  same_species_kept(rival, counts)
   prove fish_moved(wishes, rival) >= fish_moved(wishes, counts)
   if fish_moved(wishes, rival) == fish_moved(wishes, counts) {
+    // With as many fish moved, the rest of the cost is floor.
     prove floor_taken(wishes, rival) >= floor_taken(wishes, counts)
     if floor_taken(wishes, rival) == floor_taken(wishes, counts) and has_more_first(rival, counts) {
       // The first extra fish would have to be paid for by a later species, and none has one to
       // spare.
       prove every at in 0..wishes.size { rival[at] >= counts[at] }
-      prove any at in 0..wishes.size { rival[at] > counts[at] and territory_at(wishes, at) > 0 }
       more_fish_take_more_floor(wishes, counts, rival)
     }
   }
@@ -235,18 +226,12 @@ proof fn good_after_push(tank: Tank, wishes: [Wish], chosen: [Int], count: Int) 
     == (is_good_count(tank, wish, count)
       and floor <= tank.floor.units
       and (count == 0 or suits_chosen(wishes, chosen, wish)))
-
-  floor_by_last(wishes, chosen + [count])
 }
 
 // If a plan is allowed, so are the first few of its species in their smallest numbers.
 proof fn fewest_are_good(tank: Tank, wishes: [Wish], plan: [Int], chosen: [Int]) {
   require is_allowed(tank, wishes, plan), follows(plan, chosen), is_minimal(wishes, chosen)
   claim is_good_so_far(tank, wishes, chosen)
-
-  prove every at in 0..chosen.size {
-    is_good_count(tank, wishes[at], plan[at]) and chosen[at] <= plan[at]
-  }
 
   more_fish_take_more_floor(wishes, chosen, plan[..chosen.size])
   first_few_take_less_floor(wishes, plan, chosen.size)
@@ -258,7 +243,6 @@ proof fn first_few_take_less_floor(wishes: [Wish], counts: [Int], size: Int) {
 
   if size < counts.size {
     first_few_take_less_floor(wishes, counts[..counts.size - 1], size)
-    floor_by_last(wishes, counts)
   }
 }
 
