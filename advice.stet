@@ -4,7 +4,7 @@ pub module
 
 part proofs/advice
 
-import ./nearest { nearest_counts }
+import ./nearest { Wish, nearest_counts }
 import ./nearness {
   adds_no_species, are_good_tankmates, counts_in, distance, fish_moved, floor_taken, is_allowed,
   is_good_count, is_nearer, is_nearest, keeps_owned, respects, species_kept, sums_up, waters_meet,
@@ -14,8 +14,6 @@ import ./rules { Conflict, Tank, floor_defended, obeys, passes, suits, threatens
 import ./species { HeadCount, Species, SpeciesTable, key_of }
 import ./stocking { check, verdict_ignores_order }
 import ./water { Condition, Water }
-
-pub type Wish = nearest.Wish
 
 // The search tries sets of species, so each one more would double its time.
 pub const max_species = 20
@@ -57,6 +55,7 @@ pub fn advise(tank: Tank, known: SpeciesTable, proposal: [Request]) -> Advice? f
   advice_on(tank, known, wishes)
 }
 
+// No proposal that passes, keeps the owned fish and adds no species is nearer than the advice.
 pub proof fn advice_is_nearest(
   tank: Tank,
   known: SpeciesTable,
@@ -168,7 +167,7 @@ fn advice_on(tank: Tank, known: SpeciesTable, wishes: [Wish]) -> Advice {
 }
 
 // `rival` passes, keeps the owned fish and adds no species.
-pub spec fn stands_against(advice: Advice, rival: [Request], wishes: [Wish]) -> Bool {
+spec fn stands_against(advice: Advice, rival: [Request], wishes: [Wish]) -> Bool {
   match advice {
     :revise(revision) =>
       not is_nearer(counts_in(rival, wishes), counts_in(revision.proposal, wishes), wishes)
@@ -178,7 +177,7 @@ pub spec fn stands_against(advice: Advice, rival: [Request], wishes: [Wish]) -> 
 }
 
 // There's a change for just the species whose counts aren't those asked for, with both numbers.
-pub spec fn lists_changes(listed: [Change], wishes: [Wish], counts: [Int]) -> Bool {
+spec fn lists_changes(listed: [Change], wishes: [Wish], counts: [Int]) -> Bool {
   counts.size <= wishes.size
     and (every change in listed {
       any at in 0..counts.size {
