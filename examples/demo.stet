@@ -1,4 +1,5 @@
 // Uses the library with no files: can an angelfish live with some neon tetras?
+import ../advice
 import ../plans { Request }
 import ../report
 import ../rules { Tank }
@@ -28,7 +29,7 @@ fn main() {
   ])
   tank = Tank { floor: 1800 }
   proposal = [
-    Request { species: "Neon tetra", count: 8 },
+    Request { species: "Neon tetra", count: 8, owned: 3 },
     Request { species: "Angelfish", count: 1 },
   ]
 
@@ -36,5 +37,14 @@ fn main() {
   Console.print(report.describe(tank, verdict).trim_end())
   if verdict is :rejected(conflict) {
     Console.print("Leave out {conflict.groups.map(group => group.species.name).join(" or ")}.")
+  }
+
+  if advice.advise(tank, known, proposal) is some(given) {
+    Console.print(report.describe_advice(given).trim_end())
+    if given is :revise(revision) {
+      for line in revision.proposal {
+        Console.print("Buy {line.count - line.owned} {line.species}.")
+      }
+    }
   }
 }

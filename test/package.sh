@@ -11,6 +11,8 @@ sed 's#^import \.\./stocking$#import shop/stocking#; s#^import \.\./#import shop
   "$library/examples/demo.stet" > src/main.stet
 stet run src/main.stet > out
 grep -qx 'Leave out Angelfish or Neon tetra.' out
+grep -qx '  Angelfish, from 1 to 0: predation, with Neon tetra' out
+grep -qx 'Buy 5 Neon tetra.' out
 
 # Each module in README.md's table can be imported.
 modules=$(sed -n '/^| Module /,/^$/p' "$library/README.md" | cut -d'|' -f2 | grep '`' | tr -d '`,')
