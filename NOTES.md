@@ -1,12 +1,17 @@
 # Notes
 
 ## Open questions about the spec
-None.
+- **What should the figure to aim for be when its range holds no step?** The ticket rounds every
+  middle to a step, but for pH 6.85 to 6.95 that gives 6.8, and for exactly 22.2 °C it gives 22.
+  Such water doesn't suit the tank or one of the fish, which breaks rule 2. So in just those cases
+  the figure is the middle to the nearest hundredth, or the lower of two: pH 6.9, and 22.2 °C. A
+  dial or a test kit may not show it. Would you rather have it left out of the line?
 
 ## Rules that must always hold
 1. A plan passes exactly when one set of water conditions suits everyone, every shoal is big enough,
    the territories fit on the floor together, and nobody can eat a tankmate.
-2. The water that I'm told to keep suits the tank and every fish in it.
+2. The water that I'm told to keep, and each figure that I'm told to aim for, suits the tank and
+   every fish in it.
 3. A rejection names fish that I asked for, in the numbers that I asked for, and they break the
    named rule with nobody else in the tank.
 4. A rejection blames no bystander: without any one of the species named, the rest of them pass.
@@ -20,6 +25,7 @@ None.
 10. Advice is the nearest plan: none that passes and keeps my owned fish comes before it in the
     order that README.md gives. I'm never told that there's no such plan when there is.
 11. Reordering my proposal doesn't change a letter of the advice.
+12. Advice and a pass give the same figures to aim for, for the same fish in the same tank.
 
 ## Other rules that a user would notice
 - A fish's own species counts among its tankmates. One that eats fish of its own adult size may be
