@@ -59,3 +59,28 @@ pub fn Water.overlap(self, other: Water) -> Water? {
     hardness: try @hardness.overlap(other.hardness),
   }
 }
+
+// What a heater's dial or a test kit can show, counted from zero.
+table step(condition: Condition) -> Reading {
+  :temperature => 0.5
+  :ph          => 0.2
+  :hardness    => 1
+}
+
+// Returns the middle of the range, to the nearest step. A narrow range may hold no step, and water
+// outside it would harm a fish, so its middle is given to the nearest hundredth.
+internal fn Water.aim(self, condition: Condition) -> Reading {
+  range = @range(condition)
+  rounded = range.middle(step(condition).units)
+  is_inside = range.min.units <= rounded <= range.max.units
+  Reading.units(Int(if is_inside { rounded } else { range.middle(1) }))
+}
+
+// Rounds the middle to the nearest multiple of `hundredths`, or to the lower of two. The result is
+// in hundredths too, and may be more than a Reading holds.
+fn Range.middle(self, hundredths: Int) -> i128 {
+  require hundredths > 0
+
+  twice_the_middle = i128(@min.units) + @max.units
+  (twice_the_middle + hundredths - 1).floor_div(2 * i128(hundredths)) * hundredths
+}
