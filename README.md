@@ -17,6 +17,7 @@ with no bystanders: they fail on their own, and without any one of them the rest
       temperature: 26 to 27 °C
       pH: 6 to 7
       hardness: 6 to 10 dGH
+    Aim for 26.5 °C, pH 6.4, 8 dGH.
 
     $ tmp/main examples/tank.json examples/species.csv examples/crowded.csv
     FAIL: territory
@@ -29,6 +30,15 @@ with no bystanders: they fail on their own, and without any one of them the rest
 A pass lists each species once, in the species table's order and spelling, with all its fish. A
 rejection shows one conflict, so run the command again after each change to the plan, or ask for
 [advice](#advice).
+
+**The line `Aim for`** follows the three ranges of water, in a pass and in advice. Each figure is
+the middle of its range, rounded once to the nearest step: 0.5 °C, 0.2 for pH or 1 dGH, counted from
+zero. A middle that's halfway between two steps goes to the lower one. A condition that's shown as
+`any` is left out, and if all three are, there's no such line.
+
+A figure is never outside its range. If a range is too narrow to hold a step, the figure is its
+middle to the nearest hundredth, or the lower of two. So pH 6.85 to 6.95 gives pH 6.9, and exactly
+22.2 °C gives 22.2 °C.
 
 It exits with 0 for a pass, 1 for a rejection, 2 for a mistake in the input, and 3 if the verdict
 couldn't be written. If it's piped to a reader that has gone away, it exits with 141, as other
@@ -82,6 +92,7 @@ code stay the same, and a pass gets no advice.
       temperature: 26 to 27 °C
       pH: 5 to 7
       hardness: 6 to 10 dGH
+    Aim for 26.5 °C, pH 6, 8 dGH.
 
 **Fish already owned** go in an optional column of the proposal, `owned`: how many of that line's
 `count` are already in the tank. An empty cell means 0, and lines add up. Anything else but a whole

@@ -44,6 +44,19 @@ fn accepted_lines(pass: Pass) -> List<Text> {
 fn water_lines(water: Water) -> List<Text> {
   ["Keep the water at:"]
     + Condition.all.map(condition => "  {label(condition)}: {range_text(water, condition)}")
+    + aim_lines(water)
+}
+
+// There's no line if nothing is limited.
+fn aim_lines(water: Water) -> List<Text> {
+  limited = Condition.all.filter(condition => not is_any(water, condition))
+  if limited.is_empty() { return [] }
+  ["Aim for {limited.map(condition => aim_text(water, condition)).join(", ")}."]
+}
+
+fn aim_text(water: Water, condition: Condition) -> Text {
+  figure = number(water.aim(condition).units)
+  if condition == :ph { "{label(condition)} {figure}" } else { "{figure}{unit(condition)}" }
 }
 
 fn revision_lines(revision: Revision) -> List<Text> {
@@ -135,9 +148,13 @@ table unit(condition: Condition) -> Str {
   :hardness    => " dGH"
 }
 
+fn is_any(water: Water, condition: Condition) -> Bool {
+  water.range(condition) == Water {}.range(condition)
+}
+
 fn range_text(water: Water, condition: Condition) -> Text {
+  if is_any(water, condition) { return "any" }
   range = water.range(condition)
-  if range == Water {}.range(condition) { return "any" }
   if range.min == range.max { return "exactly {number(range.min.units)}{unit(condition)}" }
   "{number(range.min.units)} to {number(range.max.units)}{unit(condition)}"
 }

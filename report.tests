@@ -1,6 +1,6 @@
 import random
 import ./advice { advise }
-import ./samples { easygoing, range }
+import ./samples { draw_tank, draw_wishes, easygoing, range }
 import ./species { Area, HeadCount, Species, SpeciesTable }
 import ./stocking
 import ./water { Reading }
@@ -26,6 +26,7 @@ test "a pass gives the fish, and the water to keep" {
       temperature: 20 to 28.5 °C
       pH: exactly 7
       hardness: any
+    Aim for 24 °C, pH 7.
 
     """
 }
@@ -39,6 +40,7 @@ test "a limit at just one end isn't called any" {
       temperature: -0.5 to 100 °C
       pH: 6.5 to 14
       hardness: 0 to 8 dGH
+    Aim for 49.5 °C, pH 10.2, 4 dGH.
 
     """
 }
@@ -93,10 +95,29 @@ fn range_told(line: Str, prefix: Str, suffix: Str, unlimited: Range) -> Range? {
 test "the water in a pass reads back as the same water" (water: Water) {
   text = describe(medium, :accepted(Pass { groups: [], water }))
   (lines, unlimited) = (text.lines(), Water {})
-  expect lines.size == 5
+  expect lines.size == if water == unlimited { 5 } else { 6 }
   expect range_told(lines[2], "  temperature: ", " °C", unlimited.temperature) == water.temperature
   expect range_told(lines[3], "  pH: ", "", unlimited.ph) == water.ph
   expect range_told(lines[4], "  hardness: ", " dGH", unlimited.hardness) == water.hardness
+}
+
+test "the line to aim for has a figure for just the conditions that aren't any" (drawn: Water) {
+  unlimited = Water {}
+  water = Water {
+    temperature: each(drawn, unlimited).temperature,
+    ph: each(drawn, unlimited).ph,
+    hardness: each(drawn, unlimited).hardness,
+  }
+
+  lines = describe(medium, :accepted(Pass { groups: [], water })).lines()
+  var figures = List<Text>()
+  for at, (before, after) in [("", " °C"), ("pH ", ""), ("", " dGH")] {
+    figure = water.aim(Condition.all[at]).text().without_trailing_zeros()
+    if not lines[2 + at].ends_with(": any") { figures.push("{before}{figure}{after}") }
+  }
+
+  expect lines[5..].join("\n")
+    == if figures.is_empty() { "" } else { "Aim for {figures.join(", ")}." }
 }
 
 test "a water conflict gives the ranges of the condition that it names" {
@@ -229,6 +250,7 @@ test "advice lists the changes, then the fish and the water" {
       temperature: any
       pH: 5 to 7
       hardness: any
+    Aim for pH 6.
 
     """
 }
@@ -243,6 +265,21 @@ test "when there's no advice, one line says why" {
     == "NO ADVICE: the fish already owned can't all stay: territory, with Pleco, Ram\n"
   expect advice_on([(pleco, 1, 0)]) == "NO ADVICE: none of these species can live in this tank.\n"
   expect describe_advice(:too_many_species) == "NO ADVICE: the list has more than 20 species.\n"
+}
+
+test "advice ends with the same water and figures as a pass of its fish" (seed: u64) {
+  var rng = random.new(seed)
+  (tank, wishes) = (draw_tank(edit rng), draw_wishes(edit rng))
+  known = SpeciesTable(wishes.map(wish => wish.species))
+  proposal =
+    wishes.map(wish => Request { species: wish.species.name, count: wish.asked, owned: wish.owned })
+  advice = advise(tank, known, proposal) else return
+  text = describe_advice(advice)
+  expect text.contains("\nAim for ") == (advice is :revise(_))
+  if advice is :revise(revision) {
+    passed = describe(tank, stocking.check(tank, known, revision.proposal))
+    expect text.lines().last_items(4) == passed.lines().last_items(4)
+  }
 }
 
 test "a name can't add a line to advice, or steer a terminal" {

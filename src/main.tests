@@ -33,6 +33,7 @@ test "a plan that passes exits with 0" with scenarios {
       temperature: 21 to 27 °C
       pH: 5 to 7.5
       hardness: 6 to 12 dGH
+    Aim for 24 °C, pH 6.2, 9 dGH.
 
     """
   with_shop(() => {
@@ -50,6 +51,7 @@ test "a pass lists its fish in the table's order and spelling" with scenarios {
       temperature: 26 to 27 °C
       pH: 6 to 7
       hardness: 6 to 10 dGH
+    Aim for 26.5 °C, pH 6.4, 8 dGH.
 
     """
   with_shop(() => {
@@ -67,6 +69,7 @@ test "quoted notes on one line hide no fish, from a pass or a rejection" with sc
       temperature: 22 to 27 °C
       pH: 6 to 7.5
       hardness: 6 to 12 dGH
+    Aim for 24.5 °C, pH 6.8, 9 dGH.
 
     """
   rejected = """
@@ -237,6 +240,7 @@ test "advice follows the rejection, and mends every conflict at once" with scena
       temperature: 26 to 27 °C
       pH: 6 to 7
       hardness: 6 to 10 dGH
+    Aim for 26.5 °C, pH 6.4, 8 dGH.
 
     """
   with_shop(() => {
@@ -272,6 +276,7 @@ test "advice keeps the owned fish of every line" with scenarios {
       temperature: 26 to 27 °C
       pH: 6 to 7
       hardness: 6 to 10 dGH
+    Aim for 26.5 °C, pH 6.4, 8 dGH.
 
     """
   with_shop(() => {
@@ -307,6 +312,7 @@ test "advice on a trillion fish is as quick as on a few" with scenarios {
       temperature: 24 to 28 °C
       pH: 7 to 8
       hardness: 8 to 20 dGH
+    Aim for 26 °C, pH 7.4, 14 dGH.
 
     """
   with_shop(() => {
@@ -361,6 +367,7 @@ test "a pass gets no advice, and doesn't show what's owned" with scenarios {
       temperature: 26 to 27 °C
       pH: 5 to 7
       hardness: 6 to 10 dGH
+    Aim for 26.5 °C, pH 6, 8 dGH.
 
     """
   with_shop(() => {
