@@ -411,3 +411,171 @@ test "the help explains advice" with scenarios {
     expect help.contains("--advise") and help.contains("nearest plan") and help.contains("owned")
   })
 }
+
+// ## The figures to aim for
+test "the figures are the middles of the ranges" with scenarios {
+  expected = """
+    PASS: these fish can share the tank.
+      Neon tetra (8 fish)
+      Goldfish (1 fish)
+    Keep the water at:
+      temperature: 21 to 22 °C
+      pH: 6.5 to 7.5
+      hardness: 6 to 12 dGH
+    Aim for 21.5 °C, pH 7, 9 dGH.
+
+    """
+  with_shop(() => {
+    expect propose("Neon tetra,8\nGoldfish,1\n") == CommandResult { stdout: expected }
+  })
+}
+
+test "a range of one reading gets a figure too" with scenarios {
+  expected = """
+    PASS: these fish can share the tank.
+      Bronze cory (5 fish)
+      Goldfish (2 fish)
+    Keep the water at:
+      temperature: exactly 22 °C
+      pH: 6.5 to 8
+      hardness: 6 to 15 dGH
+    Aim for 22 °C, pH 7.2, 10 dGH.
+
+    """
+  with_shop(() => {
+    expect propose("Goldfish,2\nBronze cory,5\n") == CommandResult { stdout: expected }
+  })
+}
+
+test "the figures follow the tank's limits, and are rounded once" with scenarios {
+  limits = `"temperature": { "min": 24.4, "max": 27.2 }, "ph": { "min": 6.5, "max": 7 }, `
+    + `"hardness": { "min": 6.01, "max": 7 }`
+  expected = """
+    PASS: these fish can share the tank.
+      Kribensis (2 fish)
+    Keep the water at:
+      temperature: 24.4 to 27.2 °C
+      pH: 6.5 to 7
+      hardness: 6.01 to 7 dGH
+    Aim for 26 °C, pH 6.8, 7 dGH.
+
+    """
+  with_shop(() => {
+    write_file("tank.json", `{ "floor_cm2": 1800, "water": { ` + limits + " } }")
+    expect propose("Kribensis,2\n") == CommandResult { stdout: expected }
+  })
+}
+
+// Adds a row to the species table, and proposes fish for a tank with no limits on its water.
+fn propose_new(row: Str, lines: Str) -> CommandResult {
+  write_file("tank.json", `{ "floor_cm2": 900 }`)
+  write_file("species.csv", concat([species, row]))
+  propose(lines)
+}
+
+test "a condition that's any gets no figure" with scenarios {
+  expected = """
+    PASS: these fish can share the tank.
+      Guppy (5 fish)
+    Keep the water at:
+      temperature: 20 to 28 °C
+      pH: any
+      hardness: 5 to 15 dGH
+    Aim for 24 °C, 10 dGH.
+
+    """
+  with_shop(() => {
+    expect propose_new("Guppy,20,28,0,14,5,15,3,0,4,0\n", "Guppy,5\n")
+      == CommandResult { stdout: expected }
+  })
+}
+
+test "a figure that's halfway goes down, below zero too" with scenarios {
+  expected = """
+    PASS: these fish can share the tank.
+      Arctic sculpin (1 fish)
+    Keep the water at:
+      temperature: -1.5 to 1 °C
+      pH: 7.8 to 8.4
+      hardness: 0 to 1 dGH
+    Aim for -0.5 °C, pH 8, 0 dGH.
+
+    """
+  with_shop(() => {
+    expect propose_new("Arctic sculpin,-1.5,1,7.8,8.4,0,1,1,200,20,5\n", "Arctic sculpin,1\n")
+      == CommandResult { stdout: expected }
+  })
+}
+
+test "no figure is rounded to water that a fish can't live in" with scenarios {
+  expected = """
+    PASS: these fish can share the tank.
+      Neon tetra (6 fish)
+      Shell dweller (1 fish)
+    Keep the water at:
+      temperature: 24 to 27 °C
+      pH: exactly 7.5
+      hardness: 8 to 12 dGH
+    Aim for 25.5 °C, pH 7.5, 10 dGH.
+
+    """
+  with_shop(() => {
+    expect propose_new(
+      "Shell dweller,24,28,7.5,9,8,25,1,100,4,0\n",
+      "Neon tetra,6\nShell dweller,1",
+    ) == CommandResult { stdout: expected }
+  })
+}
+
+test "advice and a pass give the same figures for the same fish" with scenarios {
+  water = """
+    Keep the water at:
+      temperature: 22 to 27 °C
+      pH: 7.2 to 7.8
+      hardness: 15 to 20 dGH
+    Aim for 24.5 °C, pH 7.4, 17 dGH.
+    """
+  advised = """
+    FAIL: shoal size
+      Black molly (2 fish): needs a shoal of at least 3
+    The shoal is too small.
+
+    ADVICE: make these changes.
+      Neon tetra, from 6 to 0: water (hardness), with Black molly
+      Black molly, from 2 to 3: shoal size
+    Then these fish can share the tank:
+      Bristlenose pleco (1 fish)
+      Black molly (3 fish, 2 owned)
+    {water}
+
+    """
+  passed = """
+    PASS: these fish can share the tank.
+      Bristlenose pleco (1 fish)
+      Black molly (3 fish)
+    {water}
+
+    """
+  with_shop(() => {
+    expect advise_on("species,count,owned\nNeon tetra,6,\nBlack molly,2,2\nBristlenose pleco,1,\n")
+      == CommandResult { exit_code: 1, stdout: advised }
+    expect propose("Black molly,3\nBristlenose pleco,1\n") == CommandResult { stdout: passed }
+  })
+}
+
+test "a rejection with no advised plan gets no figures" with scenarios {
+  expected = """
+    FAIL: water (temperature)
+      Goldfish (1 fish): needs temperature 15 to 22 °C
+      Blue ram (2 fish): needs temperature 26 to 30 °C
+    No temperature suits both.
+    Remove any one of these species, and the rest of this list passes.
+
+    NO ADVICE: the fish already owned can't all stay: water (temperature), with Goldfish, Blue ram
+
+    """
+  with_shop(() => {
+    expect advise_on("species,count,owned\nGoldfish,1,1\nBlue ram,2,2\n")
+      == CommandResult { exit_code: 1, stdout: expected }
+  })
+}

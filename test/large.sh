@@ -17,6 +17,7 @@ echo "{\"floor_cm2\": $count}" > exact.json
 "$PROGRAM" exact.json species.csv proposal.csv > out
 grep -q '^PASS' out
 [ "$(grep -c '^  Fish [0-9]* (1 fish)$' out)" = $count ]
+[ "$(tail -n 1 out)" = 'Aim for 24 °C, pH 7, 11 dGH.' ]
 
 # With a little less floor, the only conflict with no bystanders is the whole plan.
 echo "{\"floor_cm2\": $((count - 1)).99}" > short.json

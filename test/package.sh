@@ -12,6 +12,7 @@ sed 's#^import \.\./stocking$#import shop/stocking#; s#^import \.\./#import shop
 stet run src/main.stet > out
 grep -qx 'Leave out Angelfish or Neon tetra.' out
 grep -qx '  Angelfish, from 1 to 0: predation, with Neon tetra' out
+grep -qx 'Aim for 25.5 °C.' out
 grep -qx 'Buy 5 Neon tetra.' out
 
 # Each module in README.md's table can be imported.
