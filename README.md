@@ -162,6 +162,14 @@ These hold for every tank, table and proposal that's given to `advice.advise`:
   advised.
 - Reordering the proposal changes neither the advice nor a letter of its text.
 
+These hold for the figures to aim for:
+- Working one out never panics, and it's always inside its range. So it suits the tank and every
+  fish, in a pass or in an advised plan.
+- If the range holds a step, the figure is the step that's nearest to the exact middle. Otherwise
+  it's the nearest hundredth. Of two that are as near, it's the lower.
+- They're worked out from the water alone, and advice has the same water as a pass of its plan. So
+  the two have the same figures. Writing them in the line is only tested.
+
 A `SpeciesTable` keeps its rows in the order given, and refuses just those that repeat a name.
 
 If the command is given three files, with no `--help`, and exits with 0 or 1, it has printed
@@ -176,7 +184,8 @@ These are only tested:
   read as it was written. Generated tables and proposals are read back from shuffled layouts.
   With a stray quote or a line break in their notes, they have to be refused at that line.
 - **The words and numbers of the report,** and that no name can add a line to it. The text of a
-  pass is compared with the fish in generated proposals, and its water is read back.
+  pass is compared with the fish in generated proposals, and its water is read back. The line
+  `Aim for` is compared with the figures of generated water, and between advice and a pass.
 - **The rest of the advice:** which conflict is given as a reason, the order of its two lists, the
   numbers owned that it shows, and its words. Generated lists have their reasons compared with
   `check`'s.
@@ -187,7 +196,8 @@ These are only tested:
   think of, with the largest head counts. Their advice takes about 0.15 s.
 
 Verdicts, and the conflict shown, are also compared with a slow, separate model of the rules. The
-nearest plan is compared with a model that tries every count.
+nearest plan is compared with a model that tries every count, and the figures to aim for with one
+that tries every reading.
 
 The ranges of numbers, and that no name is blank, are checked at run time. In a file, a bad value is
 an error. Code that builds one, such as a `Range` with its ends swapped, panics if it compiles.

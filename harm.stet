@@ -72,6 +72,23 @@ spec fn allows(limits: Water, condition: Condition, reading: Reading) -> Bool {
   }
 }
 
+// Rounding never takes a figure to aim for out of what the tank can give, or any fish can live in.
+pub proof fn no_aim_harms_a_fish(
+  tank: Tank,
+  known: SpeciesTable,
+  proposal: [Request],
+  condition: Condition,
+) {
+  claim if check(tank, known, proposal) returns :accepted(pass) {
+    allows(tank.water, condition, pass.water.aim(condition)) and every request in proposal {
+      species_of(request, known) is some(species)
+        and allows(species.water, condition, pass.water.aim(condition))
+    }
+  }
+
+  no_fish_is_in_the_wrong_water(tank, known, proposal)
+}
+
 // Nobody is told to blame the pH, say, when there's a pH that would do.
 pub proof fn no_good_water_is_blamed(
   tank: Tank,

@@ -67,9 +67,45 @@ table step(condition: Condition) -> Reading {
   :hardness    => 1
 }
 
+// The claims state the steps apart from the code's table, in hundredths.
+spec fn is_step(condition: Condition, reading: Reading) -> Bool {
+  match condition {
+    :temperature => reading.units % 50 == 0
+    :ph => reading.units % 20 == 0
+    :hardness => reading.units % 100 == 0
+  }
+}
+
+// `chosen` is nearer to the middle than `other`, or as near and no higher.
+spec fn Range.prefers(self, chosen: Reading, other: Reading) -> Bool {
+  @off_middle(chosen) < @off_middle(other)
+    or @off_middle(chosen) == @off_middle(other) and chosen <= other
+}
+
+// In halves of a hundredth.
+spec fn Range.off_middle(self, reading: Reading) -> Int {
+  (2 * reading.units - @min.units - @max.units).abs()
+}
+
 // Returns the middle of the range, to the nearest step. A narrow range may hold no step, and water
 // outside it would harm a fish, so its middle is given to the nearest hundredth.
 internal fn Water.aim(self, condition: Condition) -> Reading {
+  claim never panics
+  claim @range(condition).has(result)
+
+  // If the range holds a step, the result is one, and no step anywhere is nearer to the middle.
+  claim every inside: Reading {
+    if is_step(condition, inside) and @range(condition).has(inside) {
+      is_step(condition, result) and every other: Reading {
+        if is_step(condition, other) { @range(condition).prefers(result, other) }
+      }
+    }
+  }
+
+  // A result that isn't a step is the nearest reading of all.
+  claim is_step(condition, result)
+    or every other: Reading { @range(condition).prefers(result, other) }
+
   range = @range(condition)
   rounded = range.middle(step(condition).units)
   is_inside = range.min.units <= rounded <= range.max.units
