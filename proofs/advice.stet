@@ -142,6 +142,7 @@ proof fn putting_back_is_nearer(wishes: [Wish], counts: [Int], put_back: [Int], 
     or counts[at] > 0 and counts[at] != put_back[at] and put_back[at] == wishes[at].asked
   claim is_nearer(put_back, counts, wishes)
 
+  // A species that was left out makes one more kept. One that wasn't makes fewer fish moved.
   if counts[at] > 0 {
     prove fish_moved(wishes, put_back) < fish_moved(wishes, counts)
   }
