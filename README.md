@@ -143,21 +143,22 @@ These hold for every tank, table and proposal that's given to `stocking.check`:
 - A rejection names species of the plan, each once and with its full head count. They break the
   named rule on their own, and without any one of them the rest of them pass all four rules.
 - Of several conflicts, the one shown is the one that NOTES.md describes, ties included.
-- Reordering the proposal changes neither whether there's a verdict, the verdict nor a letter of its
-  text. It can change which error is given.
+- Reordering the proposal doesn't change the verdict, or a letter of its text. A proposal that gets
+  an error still gets one, though it may be a different one.
 - After a pass, no fish that was asked for is in the wrong water, short of a shoal, crowded out or
   eaten. Nor does a rejection blame a temperature, pH or hardness that its species and the tank
-  could share. harm.stet says these apart from the rules in rules.stet, in case one is misstated.
+  could share. These are stated separately, in harm.stet, in case a rule in rules.stet is misstated.
 
 These hold for every tank, table and proposal that's given to `advice.advise`:
 - It always ends, and never panics, given enough memory and stack. It fails exactly when `check`
   does.
-- A pass gets no advice. A rejection always gets an answer, which is that the list is too long
-  exactly when it has more than 20 species.
+- A pass gets no advice. A rejection always gets either a plan or a reason why there's none. The
+  list is called too long exactly when it has more than 20 species.
 - The advised plan, given to `check` as a proposal, passes with the water that's advised. It isn't
   empty, keeps every owned fish and adds no species.
-- No proposal that passes, keeps the owned fish and adds no species comes before it in the order
-  above. If any such proposal has a fish in it, a list of up to 20 species gets a plan.
+- Of all the plans that pass, keep the owned fish and add no species, the advised one is the
+  nearest, by the order under [Advice](#advice). If any of them has a fish in it, a rejected list of
+  up to 20 species gets a plan.
 - The changes name just the species whose counts differ, with the count asked for and the count
   advised.
 - Reordering the proposal changes neither the advice nor a letter of its text.
@@ -167,22 +168,24 @@ These hold for the figures to aim for:
   fish, in a pass or in an advised plan.
 - If the range holds a step, the figure is the step that's nearest to the exact middle. Otherwise
   it's the nearest hundredth. Of two that are as near, it's the lower.
-- They're worked out from the water alone, and advice has the same water as a pass of its plan. So
-  the two have the same figures. Writing them in the line is only tested.
+- Advice and a pass of its plan have the same water, and so the same figures. Writing them in the
+  line `Aim for` is only tested.
 
 A `SpeciesTable` keeps its rows in the order given, and refuses just those that repeat a name.
 
-If the command is given three files, with no `--help`, and exits with 0 or 1, it has printed
-`report.describe` of the library's verdict on what its readers returned. With `--advise`, a blank
-line and `report.describe_advice` follow if the library has advice. It has printed nothing else.
-It's 0 just if the verdict is a pass, and a pass always has at least one fish.
+These hold whenever the command exits with 0 or 1, unless it was asked for help:
+- It has printed the library's verdict on the tank, table and proposal as it read them. With
+  `--advise`, any advice follows after a blank line. Nothing else goes to standard output.
+- It exits with 0 exactly when the verdict is a pass, and a pass always has at least one fish.
 
 ## Where the proofs stop
 These are only tested:
-- **Which spellings are the same name.** Each claim above takes `species.key_of` as it finds it.
+- **Which spellings are the same name.** `species.key_of` decides that, and the proofs trust it.
 - **Reading the files:** that each argument goes to the right reader, and that every row and cell is
   read as it was written. Generated tables and proposals are read back from shuffled layouts.
   With a stray quote or a line break in their notes, they have to be refused at that line.
+  The proofs cover just the fish that were read. A column with an unknown heading is ignored, so
+  advice won't protect owned fish that are listed under any heading but `owned`.
 - **The words and numbers of the report,** and that no name can add a line to it. The text of a
   pass is compared with the fish in generated proposals, and its water is read back. The line
   `Aim for` is compared with the figures of generated water, and between advice and a pass.
@@ -199,5 +202,6 @@ Verdicts, and the conflict shown, are also compared with a slow, separate model 
 nearest plan is compared with a model that tries every count, and the figures to aim for with one
 that tries every reading.
 
-The ranges of numbers, and that no name is blank, are checked at run time. In a file, a bad value is
-an error. Code that builds one, such as a `Range` with its ends swapped, panics if it compiles.
+That each number is within its limits, and that no name is blank, is checked at run time. In a file,
+a bad value is an error. In your own code, a bad value, such as a `Range` with its ends swapped, is
+either refused by the compiler or causes a panic.
