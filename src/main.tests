@@ -579,3 +579,48 @@ test "a rejection with no advised plan gets no figures" with scenarios {
       == CommandResult { exit_code: 1, stdout: expected }
   })
 }
+
+// ## Files that could mislead
+// The tank has no limits on its water.
+fn with_plain_tank(scene: fn()) {
+  with_shop(() => {
+    write_file("tank.json", `{ "floor_cm2": 1800 }`)
+    scene()
+  })
+}
+
+test "invisible spaces can't hide owned fish from advice" with scenarios {
+  proposal = each(
+    "species,count,owned\u{200b}\nNeon tetra,3,3\nAngelfish,1,\n",
+    "species,count,owned\u{200b}\n\u{2060} Neon tetra\u{200b} ,3\u{feff},3\nAngelfish,1,\u{200b}\n",
+    "\u{feff}\u{feff}owned,species,count\n3,Neon tetra,3\n,Angelfish,1\n",
+  )
+  expected = """
+    FAIL: shoal size
+      Neon tetra (3 fish): needs a shoal of at least 6
+    The shoal is too small.
+
+    ADVICE: make these changes.
+      Neon tetra, from 3 to 6: shoal size
+      Angelfish, from 1 to 0: predation, with Neon tetra
+    Then these fish can share the tank:
+      Neon tetra (6 fish, 3 owned)
+    Keep the water at:
+      temperature: 21 to 27 °C
+      pH: 5 to 7.5
+      hardness: 1 to 12 dGH
+    Aim for 24 °C, pH 6.2, 6 dGH.
+
+    """
+  with_plain_tank(() => {
+    expect advise_on(proposal) == CommandResult { exit_code: 1, stdout: expected }
+  })
+}
+
+test "an invisible space can't hide a second row for a species" with scenarios {
+  with_plain_tank(() => {
+    write_file("species.csv", concat([species, "Neon tetra\u{200b},21,27,5,7.5,1,12,10,0,3.5,0\n"]))
+    expect propose("Neon tetra,6\n")
+      == refusal("species.csv: \"Neon tetra\" is listed again, on line 10")
+  })
+}
