@@ -1,5 +1,5 @@
 import random
-import ./samples { range }
+import ./samples { padded, range }
 
 const header = "name,temp_min,temp_max,ph_min,ph_max,hardness_min,hardness_max,"
   + "min_shoal,territory_cm2,adult_cm,largest_prey_cm\n"
@@ -350,6 +350,42 @@ test "every row of a species table is read exactly, in order" (drawn: List<Speci
   })
 
   expect read_species(lay_out(header, listed.map(cells_of), seed)).by_key.values() == listed
+}
+
+// ## Spaces around cells
+// Spoils a cell or a heading now and then, since a mistake has to get the same error too.
+fn expect_spaces_ignored<T: Equal + Owned>(
+  text: Str,
+  seed: u64,
+  read: fn(Str) -> T fails FormatError,
+) {
+  var rng = random.new(seed), plain = "", spaced = ""
+  for line in text.lines() {
+    for at, sound in line.split(',').list() {
+      cell = if rng.below(30) == 0 { draw(["", "0", "owned", "Ram"], edit rng) } else { "{sound}" }
+      (comma, quote) = (if at == 0 { "" } else { "," }, draw(["", "\""], edit rng))
+      plain.add("{comma}{cell}")
+      spaced.add("{comma}{quote}{padded(cell, edit rng)}{quote}")
+    }
+
+    plain.add("\n")
+    spaced.add("\n")
+  }
+
+  message = complaint(() => read(plain))
+  expect complaint(() => read(spaced)) == message
+  if message == "none" { expect read(spaced) == read(plain) }
+}
+
+test "no mix of spaces around headings and cells changes how a proposal is read" (seed: u64) {
+  text = ",\nspecies,count,owned,note\nNeon tetra,3,3,shy\n\nAngelfish,1,,"
+  expect_spaces_ignored(text, seed, read_proposal)
+  expect_spaces_ignored(text, seed, read_proposal_with_owned)
+}
+
+test "no mix of spaces around headings and cells changes how a table is read" (seed: u64) {
+  rows = "Ram,26,30.5,5,7,1,10,2,600,7,1.5\n,,\n{each("Neon tetra", "ram")},21,27,5,7,1,9,6,0,3,0"
+  expect_spaces_ignored(header + rows, seed, read_species)
 }
 
 // ## Files typed by hand

@@ -12,6 +12,29 @@ pub fn easygoing(take name: Name) -> Species {
   Species { name, water: Water {}, min_shoal: 1, territory: 0, adult_size: 5, largest_prey: 0 }
 }
 
+// ## Spaces
+pub const zero_width_spaces = "\u{200b}\u{200c}\u{200d}\u{2060}\u{feff}"
+
+// All of Unicode's white space but LF and CR, which a cell can't hold.
+const white_spaces = " \t\u{b}\u{c}\u{85}\u{a0}\u{1680}\u{2028}\u{2029}\u{202f}\u{205f}\u{3000}"
+  + "\u{2000}\u{2001}\u{2002}\u{2003}\u{2004}\u{2005}\u{2006}\u{2007}\u{2008}\u{2009}\u{200a}"
+
+// Puts up to three spaces, of any kinds, at each end.
+pub fn padded(text: Str, edit rng: random.Rng) -> Text {
+  before = draw_spaces(edit rng)
+  "{before}{text}{draw_spaces(edit rng)}"
+}
+
+fn draw_spaces(edit rng: random.Rng) -> Text {
+  var spaces = ""
+  for _ in 0..rng.below(4) {
+    kinds = if rng.below(2) == 0 { zero_width_spaces.char_list() } else { white_spaces.char_list() }
+    spaces.push_char(kinds[rng.below(kinds.size)])
+  }
+
+  spaces
+}
+
 // ## Wish lists that need advice
 // The numbers are small, so that plans tie and floors fill exactly. No count or shoal is above 4.
 pub fn draw_tank(edit rng: random.Rng) -> Tank {

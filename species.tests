@@ -1,4 +1,5 @@
-import ./samples { easygoing }
+import random
+import ./samples { easygoing, padded, zero_width_spaces }
 
 test "a table keeps its species in order" {
   known = SpeciesTable([easygoing("Platy"), easygoing("Guppy")])
@@ -37,4 +38,20 @@ test "names that differ in more than that are different species" {
     ("Neon", "Neon tetra"),
   )
   expect SpeciesTable([easygoing(a), easygoing(b)]).by_key.size == 2
+}
+
+test "no mix of spaces around a name makes it another name" (name: Text, seed: u64) {
+  var rng = random.new(seed)
+  expect key_of(padded(name, edit rng)) == key_of(name)
+}
+
+test "no mix of spaces is a name" (seed: u64) {
+  var rng = random.new(seed)
+  expect Name.of(padded("", edit rng)) is none
+}
+
+test "a zero-width space counts inside a name, and any other invisible mark counts anywhere" {
+  space = each(zero_width_spaces.char_list())
+  expect key_of("Red{space}fin") != key_of(each("Redfin", "Red fin"))
+  expect key_of("Redfin{each("\u{ad}", "\u{200e}", "\u{2061}")}{space}") != key_of("Redfin")
 }
