@@ -26,6 +26,7 @@
     order that README.md gives. I'm never told that there's no such plan when there is.
 11. Reordering my proposal doesn't change a letter of the advice.
 12. Advice and a pass give the same figures to aim for, for the same fish in the same tank.
+13. Spaces at the ends of a heading or a cell, zero-width ones included, never change an answer.
 
 ## Other rules that a user would notice
 - A fish's own species counts among its tankmates. One that eats fish of its own adult size may be
@@ -55,7 +56,10 @@
   row that isn't blank and has more or fewer cells than the header.
 - If a header lacks a needed column and holds a semicolon, the error says to save it as CSV with
   commas.
-- Spaces of any kind, such as no-break ones, are ignored at both ends of a heading or a cell.
+- Spaces are Unicode's white space, U+200B to U+200D, U+2060 and U+FEFF. Any mix of them is ignored
+  at both ends of a heading, a cell or a name that's given to the library, and a cell or a name of
+  nothing else is empty. The library still shows a name as its caller spelled it.
+- A quoted cell's ends are inside its quotes. A space of any kind outside them is an error.
 - A quoted cell that holds an LF or a CR is an error in any column, in the header, and in a row
   that's otherwise blank. The error gives the line where the cell begins, even if the row goes wrong
   again on a later line. A quote that's never closed has an error of its own.

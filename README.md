@@ -53,7 +53,7 @@ to what the customer can provide.
 
 | Column | What it holds |
 |-|-|
-| `name` | Matched without regard to case, or to the spaces around it |
+| `name` | Matched without regard to case, or to the spaces around it, even zero-width ones |
 | `temp_min`, `temp_max` | The temperature that it tolerates, in °C |
 | `ph_min`, `ph_max` | The pH that it tolerates, from 0 to 14 |
 | `hardness_min`, `hardness_max` | The hardness that it tolerates, in dGH |
@@ -184,6 +184,7 @@ These are only tested:
 - **Reading the files:** that each argument goes to the right reader, and that every row and cell is
   read as it was written. Generated tables and proposals are read back from shuffled layouts.
   With a stray quote or a line break in their notes, they have to be refused at that line.
+  With any mix of spaces around their headings and cells, files have to get the same answer.
   The proofs cover just the fish that were read. A column with an unknown heading is ignored, so
   advice won't protect owned fish that are listed under any heading but `owned`.
 - **The words and numbers of the report,** and that no name can add a line to it. The text of a

@@ -4,10 +4,9 @@ pub module
 
 import csv
 import json
-import unicode
 import ./plans { Request }
 import ./rules { Tank }
-import ./species { Area, BodyLength, HeadCount, Length, Name, Species, SpeciesTable }
+import ./species { Area, BodyLength, HeadCount, Length, Name, Species, SpeciesTable, trim_spaces }
 import ./water { Range, Reading, Water }
 
 // The message says where in the text the mistake is.
@@ -116,7 +115,7 @@ data Sheet { text: Text, lines: List<Int> }
 fn tidy(text: Str, wanted: [Text], optional: [Str]) -> Sheet {
   var reader = csv.reader(text, ',')
   has_header = next_filled_row(edit reader)
-  names = if has_header { reader.row.map(name => unicode.trim(name).lower_ascii()) } else { [] }
+  names = if has_header { reader.row.map(name => trim_spaces(name).lower_ascii()) } else { [] }
   used = wanted.filter(name => names.has(name) or not optional.has(name))
   columns = used.map(name => find_column(names, name, reader.line))
 
@@ -127,7 +126,7 @@ fn tidy(text: Str, wanted: [Text], optional: [Str]) -> Sheet {
       fail csv.ParseError { line: reader.line, kind: :wrong_cell_count }
     }
 
-    for at in columns { writer.write_cell(unicode.trim(reader.row[at])) }
+    for at in columns { writer.write_cell(trim_spaces(reader.row[at])) }
     writer.end_row()
     lines.push(reader.line)
   }

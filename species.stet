@@ -5,7 +5,7 @@ pub module
 import unicode
 import ./water { Water }
 
-pub type Name = Text where not unicode.trim(it).is_empty(), "can't be blank"
+pub type Name = Text where not it.is_blank(), "can't be blank"
 pub type HeadCount = Int where it >= 1
 
 pub type Centimeters = Decimal(2)
@@ -32,7 +32,16 @@ pub data DuplicateSpecies { name: Text }
 
 // Two names mean the same species if they differ only in case or in the spaces around them.
 // The claims take this function on trust, so only its tests would notice a change.
-pub fn key_of(name: Str) -> Text { unicode.name_key(name) }
+pub fn key_of(name: Str) -> Text { unicode.name_key(trim_spaces(name)) }
+
+// Spaces are what `is_blank` takes them to be. `unicode.trim` would leave the zero-width ones,
+// which come with pasted text, and which nobody can see.
+internal fn trim_spaces(text: Str) -> Str {
+  unicode.trim_where(
+    text,
+    c => c.is_space() or c is '\u{200b}'..='\u{200d}' | '\u{2060}' | '\u{feff}',
+  )
+}
 
 pub fn SpeciesTable.empty() -> SpeciesTable {
   claim result.by_key.is_empty()
