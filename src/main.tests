@@ -6,6 +6,9 @@ const species: [u8] = embed "../examples/species.csv"
 
 const one_line_advice = "(remove any stray quote or ditto mark, or put the cell on one line)"
 
+const none_owned =
+  `No fish were read as owned. List any that are in the tank under the heading "owned".`
+
 fn with_shop(scene: fn()) {
   scenarios.run(main, autostart: false, () => {
     write_file("tank.json", tank)
@@ -622,5 +625,32 @@ test "an invisible space can't hide a second row for a species" with scenarios {
     write_file("species.csv", concat([species, "Neon tetra\u{200b},21,27,5,7.5,1,12,10,0,3.5,0\n"]))
     expect propose("Neon tetra,6\n")
       == refusal("species.csv: \"Neon tetra\" is listed again, on line 10")
+  })
+}
+
+test "advice that takes fish away says so if it read none as owned" with scenarios {
+  proposal = each(
+    "species,count,already owned\nNeon tetra,3,3\nAngelfish,1,\n",
+    "species,count,owned\nNeon tetra,3,0\nAngelfish,1,0\n",
+  )
+  expected = """
+    FAIL: shoal size
+      Neon tetra (3 fish): needs a shoal of at least 6
+    The shoal is too small.
+
+    ADVICE: make these changes.
+      Neon tetra, from 3 to 0: predation, with Angelfish
+    Then these fish can share the tank:
+      Angelfish (1 fish)
+    Keep the water at:
+      temperature: 24 to 30 °C
+      pH: 6 to 7.5
+      hardness: 2 to 15 dGH
+    Aim for 27 °C, pH 6.8, 8 dGH.
+    {none_owned}
+
+    """
+  with_plain_tank(() => {
+    expect advise_on(proposal) == CommandResult { exit_code: 1, stdout: expected }
   })
 }
