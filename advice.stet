@@ -222,10 +222,7 @@ fn proposal_for(wishes: [Wish], counts: [Int]) -> List<Request> {
 
   var lines = List<Request>()
   for at, wish in wishes {
-    invariant lines.size <= at and adds_no_species(lines, wishes)
-    invariant every row in 0..wishes.size {
-      asked_for(lines, key_of(wishes[row].species.name)) == if row < at { counts[row] } else { 0 }
-    }
+    invariant lines.size <= at and is_written_out(lines, wishes[..at], counts[..at])
 
     if counts[at] > 0 {
       lines.push(Request { species: wish.species.name, count: counts[at], owned: wish.owned })
