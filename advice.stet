@@ -7,7 +7,8 @@ part proofs/advice
 import ./nearest { Wish, nearest_counts }
 import ./nearness {
   adds_no_species, are_good_tankmates, counts_in, distance, fish_moved, floor_taken, is_allowed,
-  is_good_count, is_nearer, is_nearest, keeps_owned, respects, species_kept, sums_up, waters_meet,
+  is_good_count, is_nearer, is_nearest, keeps_owned, respects, shows_owned, species_kept, sums_up,
+  waters_meet,
 }
 import ./plans { Group, Plan, ProposalError, Request, asked_for, is_readable, owned_in, rows_named }
 import ./rules { Conflict, Tank, floor_defended, obeys, passes, suits, threatens }
@@ -131,6 +132,7 @@ fn advice_on(tank: Tank, known: SpeciesTable, wishes: [Wish]) -> Advice {
     not revision.proposal.is_empty()
       and adds_no_species(revision.proposal, wishes)
       and keeps_owned(revision.proposal, wishes)
+      and shows_owned(revision.proposal, wishes)
       and lists_changes(revision.changes, wishes, counts_in(revision.proposal, wishes))
   }
 
@@ -219,10 +221,12 @@ fn proposal_for(wishes: [Wish], counts: [Int]) -> List<Request> {
   proved require every at in 0..wishes.size { counts[at] >= wishes[at].owned }
   claim never panics
   claim is_written_out(result, wishes, counts)
+  claim shows_owned(result, wishes)
 
   var lines = List<Request>()
   for at, wish in wishes {
     invariant lines.size <= at and is_written_out(lines, wishes[..at], counts[..at])
+    invariant shows_owned(lines, wishes[..at])
 
     if counts[at] > 0 {
       lines.push(Request { species: wish.species.name, count: counts[at], owned: wish.owned })

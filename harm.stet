@@ -6,7 +6,7 @@ part proofs/harm
 
 import ./advice { advice_ignores_order, advice_is_nearest, advise }
 import ./nearness { respects }
-import ./plans { Group, Plan, Request, asked_for }
+import ./plans { Group, Plan, Request, asked_for, owned_in }
 import ./report { describe, describe_advice }
 import ./rules { Tank, suits }
 import ./species { Species, SpeciesTable, key_of }
@@ -157,6 +157,21 @@ pub proof fn no_advice_fails_or_loses_a_fish(tank: Tank, known: SpeciesTable, pr
       and check(tank, known, revision.proposal) returns :accepted(pass)
       and pass.water == revision.water
       and not pass.groups.is_empty()
+  }
+}
+
+// The text of advice knows what's owned only from the advised plan. So the plan has to show every
+// owned fish, or a customer could be told that none were read, and it mustn't make any up.
+pub proof fn no_owned_fish_is_hidden(tank: Tank, known: SpeciesTable, proposal: [Request]) {
+  claim if advise(tank, known, proposal) returns some(:revise(revision)) {
+    every line in revision.proposal { line.owned == owned_in(proposal, key_of(line.species)) }
+  }
+
+  claim if advise(tank, known, proposal) returns some(:revise(revision)) {
+    every request in proposal {
+      species_of(request, known) is some(species)
+        and (request.owned == 0 or any line in revision.proposal { line.species == species.name })
+    }
   }
 }
 

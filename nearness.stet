@@ -36,6 +36,20 @@ pub spec fn keeps_owned(lines: [Request], wishes: [Wish]) -> Bool {
   every wish in wishes { asked_for(lines, key_of(wish.species.name)) >= wish.owned }
 }
 
+// Each line has its species' number owned, and each species that's owned has a line.
+pub spec fn shows_owned(lines: [Request], wishes: [Wish]) -> Bool {
+  (every line in lines {
+    any wish in wishes {
+      line.species == wish.species.name and line.owned == wish.owned
+    }
+  })
+    and every wish in wishes {
+      wish.owned == 0 or any line in lines {
+        line.species == wish.species.name and line.owned == wish.owned
+      }
+    }
+}
+
 pub spec fn waters_meet(a: Water, b: Water) -> Bool {
   every condition: Condition {
     a.range(condition).min <= b.range(condition).max

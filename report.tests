@@ -282,6 +282,39 @@ test "advice ends with the same water and figures as a pass of its fish" (seed: 
   }
 }
 
+const none_owned =
+  "No fish were read as owned. List any that are in the tank under the heading \"owned\".\n"
+
+test "advice shows the owned fish, or says that it read none if it takes any fish away" (
+  seed: u64,
+) {
+  var rng = random.new(seed)
+  (tank, wishes) = (draw_tank(edit rng), draw_wishes(edit rng))
+  text = advice_on(wishes.map(wish => (wish.species, wish.asked, wish.owned)), tank)
+  some(plan) = text.cut_text("Then these fish can share the tank:").1 else {
+    expect not text.contains(none_owned)
+    return
+  }
+
+  var takes_fish = false
+  for wish in wishes {
+    (count, rest) = fish_told(plan, wish.species.name) else (0, "fish)")
+    expect rest == if wish.owned > 0 { "fish, {wish.owned} owned)" } else { "fish)" }
+    if count < wish.asked { takes_fish = true }
+  }
+
+  is_due = takes_fish and wishes.all(wish => wish.owned == 0)
+  expect text.ends_with(none_owned) == is_due
+  expect text.count(none_owned) == if is_due { 1 } else { 0 }
+}
+
+// Returns the count on a species' line, and the words after it, or none if it's left out.
+fn fish_told(plan: Str, name: Str) -> (Int, Text)? {
+  from_count = try plan.cut_text("\n  {name} (").1
+  (count, rest) = from_count.cut('\n').0.cut(' ')
+  (try count.to_int(), "{try rest}")
+}
+
 test "a name can't add a line to advice, or steer a terminal" {
   mark = each("\n", "\r", "\u{1b}", "\u{202e}")
   (first, second) = (defending("A{mark}B", 400), defending("C{mark}D", 500))
