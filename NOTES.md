@@ -27,6 +27,7 @@
 11. Reordering my proposal doesn't change a letter of the advice.
 12. Advice and a pass give the same figures to aim for, for the same fish in the same tank.
 13. Spaces at the ends of a heading or a cell, zero-width ones included, never change an answer.
+14. Advice that takes fish away either shows the fish that I own, or says that it read none as owned.
 
 ## Other rules that a user would notice
 - A fish's own species counts among its tankmates. One that eats fish of its own adult size may be

@@ -98,6 +98,11 @@ code stay the same, and a pass gets no advice.
 `count` are already in the tank. An empty cell means 0, and lines add up. Anything else but a whole
 number from 0 to the line's count is an error. Without `--advise`, the column is ignored.
 
+No other heading is taken for `owned`. So if a plan lowers a count or leaves a species out, and no
+fish in the proposal is owned, the advice ends with this line:
+
+    No fish were read as owned. List any that are in the tank under the heading "owned".
+
 **The plan** may raise a count, lower it or leave a species out. It never adds a species, or goes
 below the number owned. Of all such plans that pass, it's chosen by these, in order:
 1. The most species kept.
@@ -155,7 +160,8 @@ These hold for every tank, table and proposal that's given to `advice.advise`:
 - A pass gets no advice. A rejection always gets either a plan or a reason why there's none. The
   list is called too long exactly when it has more than 20 species.
 - The advised plan, given to `check` as a proposal, passes with the water that's advised. It isn't
-  empty, keeps every owned fish and adds no species.
+  empty, keeps every owned fish and adds no species. Each of its species has exactly the number
+  owned that the proposal gave.
 - Of all the plans that pass, keep the owned fish and add no species, the advised one is the
   nearest, by the order under [Advice](#advice). If any of them has a fish in it, a rejected list of
   up to 20 species gets a plan.
@@ -190,9 +196,9 @@ These are only tested:
 - **The words and numbers of the report,** and that no name can add a line to it. The text of a
   pass is compared with the fish in generated proposals, and its water is read back. The line
   `Aim for` is compared with the figures of generated water, and between advice and a pass.
-- **The rest of the advice:** which conflict is given as a reason, the order of its two lists, the
-  numbers owned that it shows, and its words. Generated lists have their reasons compared with
-  `check`'s.
+- **The rest of the advice:** which conflict is given as a reason, the order of its two lists, and
+  its words. Generated lists have their reasons compared with `check`'s. Their text has to show the
+  numbers owned, and say `No fish were read as owned` just when that's due.
 - **Errors' messages,** and which of 2, 3 and 141 the command exits with.
 - **Adding the library to another project.** A script does so, and runs the demo there.
 - **Size.** A script runs a plan of 200,000 species. It takes about a third of a second, which was

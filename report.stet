@@ -65,6 +65,14 @@ fn revision_lines(revision: Revision) -> List<Text> {
     + ["Then these fish can share the tank:"]
     + revision.proposal.map(request => "  {request_text(request)}")
     + water_lines(revision.water)
+    + none_owned_lines(revision)
+}
+
+// Owned fish that are listed under another heading aren't read, so advice may take them away.
+fn none_owned_lines(revision: Revision) -> List<Text> {
+  takes_fish = revision.changes.any(change => change.to < change.from)
+  if not takes_fish or revision.proposal.any(request => request.owned > 0) { return [] }
+  ["No fish were read as owned. List any that are in the tank under the heading \"owned\"."]
 }
 
 fn change_text(change: Change) -> Text {

@@ -267,7 +267,7 @@ test "when there's no advice, one line says why" {
   expect describe_advice(:too_many_species) == "NO ADVICE: the list has more than 20 species.\n"
 }
 
-test "advice ends with the same water and figures as a pass of its fish" (seed: u64) {
+test "advice has the same water and figures as a pass of its fish" (seed: u64) {
   var rng = random.new(seed)
   (tank, wishes) = (draw_tank(edit rng), draw_wishes(edit rng))
   known = SpeciesTable(wishes.map(wish => wish.species))
@@ -278,7 +278,7 @@ test "advice ends with the same water and figures as a pass of its fish" (seed: 
   expect text.contains("\nAim for ") == (advice is :revise(_))
   if advice is :revise(revision) {
     passed = describe(tank, stocking.check(tank, known, revision.proposal))
-    expect text.lines().last_items(4) == passed.lines().last_items(4)
+    expect text.trim_suffix(none_owned).lines().last_items(4) == passed.lines().last_items(4)
   }
 }
 

@@ -244,6 +244,7 @@ test "advice follows the rejection, and mends every conflict at once" with scena
       pH: 6 to 7
       hardness: 6 to 10 dGH
     Aim for 26.5 °C, pH 6.4, 8 dGH.
+    {none_owned}
 
     """
   with_shop(() => {
@@ -316,6 +317,7 @@ test "advice on a trillion fish is as quick as on a few" with scenarios {
       pH: 7 to 8
       hardness: 8 to 20 dGH
     Aim for 26 °C, pH 7.4, 14 dGH.
+    {none_owned}
 
     """
   with_shop(() => {
@@ -652,5 +654,28 @@ test "advice that takes fish away says so if it read none as owned" with scenari
     """
   with_plain_tank(() => {
     expect advise_on(proposal) == CommandResult { exit_code: 1, stdout: expected }
+  })
+}
+
+test "advice that only adds fish says nothing of owned ones" with scenarios {
+  expected = """
+    FAIL: shoal size
+      Neon tetra (3 fish): needs a shoal of at least 6
+    The shoal is too small.
+
+    ADVICE: make these changes.
+      Neon tetra, from 3 to 6: shoal size
+    Then these fish can share the tank:
+      Neon tetra (6 fish)
+    Keep the water at:
+      temperature: 21 to 27 °C
+      pH: 5 to 7.5
+      hardness: 1 to 12 dGH
+    Aim for 24 °C, pH 6.2, 6 dGH.
+
+    """
+  with_plain_tank(() => {
+    expect advise_on("species,count\nNeon tetra,3\n")
+      == CommandResult { exit_code: 1, stdout: expected }
   })
 }
