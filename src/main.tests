@@ -679,3 +679,13 @@ test "advice that only adds fish says nothing of owned ones" with scenarios {
       == CommandResult { exit_code: 1, stdout: expected }
   })
 }
+
+test "a thousands separator can't let four oscars into a tank for one" with scenarios {
+  with_plain_tank(() => {
+    write_file("species.csv", concat([species, "Oscar,22,27,6,8,5,20,1,1.200,35,10\n"]))
+    expect propose(each("Oscar,4\n", "Goldfish,1\n")) == refusal(
+      "species.csv: territory_cm2: has three digits after its point, on line 10 "
+        + "(write it without a thousands separator)"
+    )
+  })
+}
