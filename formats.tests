@@ -100,6 +100,44 @@ test "only zeros may follow the second decimal place" {
   expect read_species("{before}.500{after}") == read_species("{before}.5{after}")
 }
 
+fn with_territory(cell: Str) -> Text { "{header}Oscar,22,27,6,8,5,20,1,{cell},35,10\n" }
+
+fn thousands_on(line: Int) -> Text {
+  "territory_cm2: has three digits after its point, on line {line} "
+    + "(write it without a thousands separator)"
+}
+
+type DigitGroup = Int where 0 <= it <= 999
+
+test "a territory that could have a point between its thousands is refused, in any layout" (
+  drawn: Species,
+  thousands: DigitGroup,
+  ones: DigitGroup,
+  seed: u64,
+) {
+  var rng = random.new(seed), cells = cells_of(Species { ..drawn, name: "Oscar" })
+
+  // Those that end in 0 are the dangerous ones, since they're valid decimals too.
+  cells[8] = padded("{thousands}.{each(ones / 10 * 10, Int(ones)).zero_pad(3)}", edit rng)
+  text = lay_out(header, [cells], seed)
+  line = text.cut_text("Oscar").0.count("\n") + 1
+  expect complaint(() => read_species(text)) == thousands_on(line)
+}
+
+test "no other mark between a territory's thousands is taken for a point" (
+  thousands: DigitGroup,
+  ones: DigitGroup,
+) {
+  cell = "\"{thousands}{each(",", " ", "'", "\u{a0}", "\u{202f}")}{ones.zero_pad(3)}\""
+  expect complaint(() => read_species(with_territory(cell)))
+    == "territory_cm2: must be a number with at most 2 decimal places, on line 2"
+}
+
+test "a territory with any other number of digits after its point is a decimal" {
+  known = read_species(with_territory(each("1.2", "1.20", "1.2000")))
+  expect known.by_key.values()[0].territory == 1.2
+}
+
 test "a proposal may be laid out as a spreadsheet would save it" {
   text =
     "\u{feff}Count, Species,Note\r\n6, Neon tetra ,\r\n,,\r\n\r\n2,\"Pleco, bristlenose\",shy\r\n"
