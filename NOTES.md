@@ -64,7 +64,9 @@
 - A quoted cell that holds an LF or a CR is an error in any column, in the header, and in a row
   that's otherwise blank. The error gives the line where the cell begins, even if the row goes wrong
   again on a later line. A quote that's never closed has an error of its own.
-- A measurement that needs a third decimal place is an error, and is never rounded. 6.500 is 6.5.
+- A measurement that needs a third decimal place is an error, and is never rounded. 6.500 is 6.5,
+  except in `territory_cm2`. There, exactly three digits after the point get an error that says
+  `write it without a thousands separator`, even in 0.500 or 1.234.
 - A name can't add a line to a verdict or to advice, or steer the terminal. Each control character
   or direction mark in it is shown as U+FFFD.
 - If several names are unknown, the error gives the first. A malformed row is reported before a bad

@@ -69,6 +69,8 @@ These limits apply, and a file that breaks one is an error:
 - Files are in UTF-8. In Excel, save them as "CSV UTF-8".
 - A row is one line, so a quoted cell can't hold a line break, even in a column of notes.
 - A proposal has at least one fish.
+- A `territory_cm2` can't have exactly three digits after its point, since `1.200` may mean 1200.
+  Write `1200` or `1.2`.
 
 Measurements are exact, with up to two decimal places. Every limit includes its end: ranges that
 touch agree, territories may fill the floor, and a fish of exactly `largest_prey_cm` gets eaten.

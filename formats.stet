@@ -96,7 +96,7 @@ fn read_rows<Row: csv.Csv + Owned>(text: Str, optional: [Str] = []) -> List<(Int
     records = csv.RecordOptions { allow_missing: optional }
     while reader.next() {
       line = sheet.lines[rows.size]
-      row = reader.decode<Row>(records) catch e { fail csv.RecordError { ..e, line } }
+      row = decode_row<Row>(reader, records) catch e { fail csv.RecordError { ..e, line } }
 
       rows.push((line, row))
     }
@@ -105,6 +105,34 @@ fn read_rows<Row: csv.Csv + Owned>(text: Str, optional: [Str] = []) -> List<(Int
   }
 
   rows
+}
+
+const territory_column = "territory_cm2"
+
+// Some suppliers write 1200 as 1.200, and a territory of 1.2 would let an overcrowded tank pass.
+// A mistake in another of the row's cells keeps its own error.
+fn decode_row<Row: csv.Csv + Owned>(reader: csv.Reader, records: csv.RecordOptions) -> Row {
+  is_ambiguous = reader.get(territory_column) is some(cell) and has_three_places(cell)
+  row = reader.decode<Row>(records) catch e {
+    if is_ambiguous and e.column == territory_column { fail thousands_error(reader.line) }
+    fail e
+  }
+
+  if is_ambiguous { fail thousands_error(reader.line) }
+  row
+}
+
+fn has_three_places(cell: Str) -> Bool {
+  cell.cut_last('.').1 is some(places) and places.size == 3 and places.bytes.all(c => c.is_digit())
+}
+
+fn thousands_error(line: Size) -> csv.RecordError {
+  csv.RecordError {
+    column: territory_column,
+    line,
+    message: "has three digits after its point",
+    hint: "write it without a thousands separator",
+  }
 }
 
 // CSV text with a header, and the line of the user's file that each of its rows came from.

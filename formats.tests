@@ -92,8 +92,8 @@ test "no cell of a species table may be empty, and no column left out" {
   expect complaint(() => read_species(names.join(","))) == "the header has no column \"{name}\""
 }
 
-test "only zeros may follow the second decimal place" {
-  (cells, at) = ("Ram,26,30,5,7,1,10,2,600,7,1".split(',').list(), each(1, 2, 3, 4, 5, 6, 8, 9, 10))
+test "only zeros may follow the second decimal place, in any measurement but a territory" {
+  (cells, at) = ("Ram,26,30,5,7,1,10,2,600,7,1".split(',').list(), each(1, 2, 3, 4, 5, 6, 9, 10))
   (before, after) =
     (header + cells[..at + 1].join(","), cells[at + 1..].map(cell => ",{cell}").join(""))
   expect complaint(() => read_species("{before}.001{after}")).contains("at most 2 decimal places")
@@ -103,8 +103,8 @@ test "only zeros may follow the second decimal place" {
 fn with_territory(cell: Str) -> Text { "{header}Oscar,22,27,6,8,5,20,1,{cell},35,10\n" }
 
 fn thousands_on(line: Int) -> Text {
-  "territory_cm2: has three digits after its point, on line {line} "
-    + "(write it without a thousands separator)"
+  "territory_cm2: has three digits after its point "
+    + "(write it without a thousands separator), on line {line}"
 }
 
 type DigitGroup = Int where 0 <= it <= 999
@@ -136,6 +136,27 @@ test "no other mark between a territory's thousands is taken for a point" (
 test "a territory with any other number of digits after its point is a decimal" {
   known = read_species(with_territory(each("1.2", "1.20", "1.2000")))
   expect known.by_key.values()[0].territory == 1.2
+}
+
+test "three digits after a territory's point are refused, whatever is before it" {
+  cell = each("0.500", ".500", "600.001", "1200.000", "-1.200", "1.200.000")
+  expect complaint(() => read_species(with_territory(cell))) == thousands_on(2)
+}
+
+test "a thousands separator takes its turn among a table's mistakes" {
+  text = with_territory("1.200")
+  expect complaint(() => read_species(text + "Ram,26,30,5,7,1,10,0,600,7,0")) == thousands_on(2)
+  expect complaint(() => read_species(text + "Ram,26"))
+    == "a row has a different number of cells than the header, on line 3"
+  expect complaint(() => read_species(text.replace("Oscar", "")))
+    == "name: can't be blank, on line 2"
+  expect complaint(() => read_species(with_territory("1.2cm")))
+    == "territory_cm2: must be a number with at most 2 decimal places, on line 2"
+}
+
+test "in a proposal, a territory is just an extra column" {
+  expect read_proposal("species,count,territory_cm2\nOscar,4,1.200")
+    == [Request { species: "Oscar", count: 4 }]
 }
 
 test "a proposal may be laid out as a spreadsheet would save it" {

@@ -684,8 +684,8 @@ test "a thousands separator can't let four oscars into a tank for one" with scen
   with_plain_tank(() => {
     write_file("species.csv", concat([species, "Oscar,22,27,6,8,5,20,1,1.200,35,10\n"]))
     expect propose(each("Oscar,4\n", "Goldfish,1\n")) == refusal(
-      "species.csv: territory_cm2: has three digits after its point, on line 10 "
-        + "(write it without a thousands separator)"
+      "species.csv: territory_cm2: has three digits after its point "
+        + "(write it without a thousands separator), on line 10"
     )
   })
 }
