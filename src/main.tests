@@ -689,3 +689,19 @@ test "a thousands separator can't let four oscars into a tank for one" with scen
     )
   })
 }
+
+test "a rejection doesn't promise that one change will mend the whole plan" with scenarios {
+  expected = """
+    FAIL: predation
+      Angelfish (2 fish): eats fish of up to 4 cm
+      Neon tetra (8 fish): grows to 3.5 cm
+    Angelfish can eat Neon tetra.
+    Remove any one of these species to end this conflict, then check the plan again.
+
+    """
+  with_plain_tank(() => {
+    expect propose("Goldfish,1\nAngelfish,2\n").stdout.starts_with("FAIL: water (temperature)\n")
+    expect propose("Goldfish,1\nNeon tetra,8\nAngelfish,2\n")
+      == CommandResult { exit_code: 1, stdout: expected }
+  })
+}
