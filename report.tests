@@ -203,6 +203,26 @@ test "a predation conflict says who eats whom" {
     """
 }
 
+test "a customer whose plan still fails after a removal was told to check it again" {
+  var rng = random.new(0), still_failing = 0
+  for _ in 0..1000 {
+    tank = draw_tank(edit rng)
+    stock = draw_wishes(edit rng).map(wish => (wish.species, wish.asked))
+    text = report_on(stock, tank)
+    if not text.contains("\nRemove ") { continue }
+
+    for (removed, _) in stock {
+      rest = stock.filter(((species, _)) => species != removed)
+      if text.contains("\n  {removed.name} (") and report_on(rest, tank).starts_with("FAIL") {
+        expect text.ends_with("check the plan again.\n") and not text.contains("pass")
+        still_failing += 1
+      }
+    }
+  }
+
+  expect still_failing > 0
+}
+
 test "a name can't add a line to the report" {
   forged = Species { ..easygoing("Neon\nPASS"), min_shoal: 6 }
   expect report_on([(forged, 1)]).lines().size == 3
