@@ -25,7 +25,7 @@ with no bystanders: they fail on their own, and without any one of them the rest
       Kribensis (2 fish): defends 400 cm² each, 800 cm² in all
       Bristlenose pleco (1 fish): defends 600 cm² each, 600 cm² in all
     That takes 2300 cm² of floor, and the tank has 1800 cm².
-    Remove any one of these species, and the rest of this list passes.
+    Remove any one of these species to end this conflict, then check the plan again.
 
 A pass lists each species once, in the species table's order and spelling, with all its fish. A
 rejection shows one conflict, so run the command again after each change to the plan, or ask for

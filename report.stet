@@ -109,7 +109,7 @@ fn rejected_lines(tank: Tank, conflict: Conflict) -> List<Text> {
 
   lines.push(summary(tank, conflict))
   if groups.size > 1 {
-    lines.push("Remove any one of these species, and the rest of this list passes.")
+    lines.push("Remove any one of these species to end this conflict, then check the plan again.")
   }
 
   lines

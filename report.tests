@@ -15,7 +15,8 @@ fn report_on(stock: [(Species, HeadCount)], tank: Tank = medium) -> Text {
 
 fn liking(name: Str, water: Water) -> Species { Species { ..easygoing(name), water } }
 
-const no_bystanders = "Remove any one of these species, and the rest of this list passes.\n"
+const no_bystanders =
+  "Remove any one of these species to end this conflict, then check the plan again.\n"
 
 test "a pass gives the fish, and the water to keep" {
   guppy = liking("Guppy", Water { temperature: range(20, 28.5), ph: range(7, 7) })

@@ -80,7 +80,7 @@ test "quoted notes on one line hide no fish, from a pass or a rejection" with sc
       Angelfish (1 fish): eats fish of up to 4 cm
       Neon tetra (6 fish): grows to 3.5 cm
     Angelfish can eat Neon tetra.
-    Remove any one of these species, and the rest of this list passes.
+    Remove any one of these species to end this conflict, then check the plan again.
 
     """
   with_shop(() => {
@@ -100,7 +100,7 @@ test "a rejected plan exits with 1, and names the same fish in any order" with s
       Angelfish (2 fish): eats fish of up to 4 cm
       Neon tetra (8 fish): grows to 3.5 cm
     Angelfish can eat Neon tetra.
-    Remove any one of these species, and the rest of this list passes.
+    Remove any one of these species to end this conflict, then check the plan again.
 
     """
   lines = each("Goldfish,1\nNeon tetra,8\nAngelfish,2", "Angelfish,2\nNeon tetra,8\nGoldfish,1")
@@ -333,7 +333,7 @@ test "there's no advice if the owned fish can't all stay" with scenarios {
       Angelfish (1 fish): eats fish of up to 4 cm
       Neon tetra (8 fish): grows to 3.5 cm
     Angelfish can eat Neon tetra.
-    Remove any one of these species, and the rest of this list passes.
+    Remove any one of these species to end this conflict, then check the plan again.
 
     NO ADVICE: the fish already owned can't all stay: predation, with Angelfish, Neon tetra
 
@@ -574,7 +574,7 @@ test "a rejection with no advised plan gets no figures" with scenarios {
       Goldfish (1 fish): needs temperature 15 to 22 °C
       Blue ram (2 fish): needs temperature 26 to 30 °C
     No temperature suits both.
-    Remove any one of these species, and the rest of this list passes.
+    Remove any one of these species to end this conflict, then check the plan again.
 
     NO ADVICE: the fish already owned can't all stay: water (temperature), with Goldfish, Blue ram
 
