@@ -705,3 +705,14 @@ test "a rejection doesn't promise that one change will mend the whole plan" with
       == CommandResult { exit_code: 1, stdout: expected }
   })
 }
+
+test "a header with semicolons and quotes is told to use commas" with scenarios {
+  (heading, problem) = each(
+    (`"species";"count"`, "there's text after a cell's closing quote"),
+    (`species;"count"`, "an unquoted cell contains a quote"),
+  )
+  with_plain_tank(() => {
+    expect run_on("{heading}\n\"Neon tetra\";6\n")
+      == refusal("wanted.csv: {problem}, on line 1 (save it as CSV with commas)")
+  })
+}
