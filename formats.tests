@@ -518,3 +518,46 @@ test "whatever quotes its notes have, a table is read whole or refused" (
     expect read_species(file.text).by_key.values() == listed
   }
 }
+
+// ## Files with semicolons
+// Saves the lines with semicolons, as a spreadsheet might: after blank rows, and with any cells
+// quoted.
+fn with_semicolons(text: Str, seed: u64) -> Text {
+  var rng = random.new(seed)
+  end = draw(["\n", "\r\n"], edit rng)
+  var saved = draw(["", "\u{feff}"], edit rng)
+  for _ in 0..rng.below(3) {
+    saved.add(draw(["", " ", ";", `""`, `"";""`], edit rng) + end)
+  }
+
+  for line in text.lines() {
+    cells = line.split(',').map(cell => draw(["{cell}", "\"{cell}\""], edit rng))
+    saved.add((cells + [draw(sound_notes, edit rng)]).join(";") + end)
+  }
+
+  saved
+}
+
+test "however a file with semicolons is quoted, its only hint is to use commas" (seed: u64) {
+  proposal = with_semicolons("species,count\nNeon tetra,6", seed)
+  listed = with_semicolons(header + "Ram,26,30,5,7,1,10,2,600,7,0", seed)
+  message = each(
+    complaint(() => read_proposal(proposal)),
+    complaint(() => read_proposal_with_owned(proposal)),
+    complaint(() => read_species(listed)),
+  )
+  expect message.cut('(').1 == "save it as CSV with commas)"
+}
+
+test "a semicolon changes no other hint" {
+  doubled = "(a quote inside a quoted cell has to be doubled)"
+  (text, ending) = each(
+    ("species,count,notes\nNeon tetra,6,\"about 1\" long; shy\"\n", "line 2 {doubled}"),
+    ("species,count,size; color\n\"Neon tetra\";6\n", "line 2 {doubled}"),
+    ("\n\"species\"s,count\nNeon tetra;6\n", "line 2 {doubled}"),
+    ("species;count\rNeon tetra;6\r", "line 1 (a line has to end in LF or CRLF)"),
+    ("\"species;count\n", "a quote isn't closed, on line 1"),
+    ("\"species;\n\"count\"\n", line_break_on(1)),
+  )
+  expect complaint(() => read_proposal(text)).ends_with(ending)
+}
