@@ -55,8 +55,8 @@
 - CSV columns may come in any order and case. Extra columns and blank rows are ignored, but an
   unknown field in the tank's JSON is an error. So is a second column with a name that's used, and a
   row that isn't blank and has more or fewer cells than the header.
-- If a header lacks a needed column and holds a semicolon, the error says to save it as CSV with
-  commas.
+- If a header holds a semicolon, and lacks a needed column or has a quote in the middle of a cell,
+  the error says to save it as CSV with commas. A row below the header never gets that hint.
 - Spaces are Unicode's white space, U+200B to U+200D, U+2060 and U+FEFF. Any mix of them is ignored
   at both ends of a heading, a cell or a name that's given to the library, and a cell or a name of
   nothing else is empty. The library still shows a name as its caller spelled it.

@@ -142,7 +142,7 @@ data Sheet { text: Text, lines: List<Int> }
 // would refuse a blank row of the wrong width, and extra columns that share a name.
 fn tidy(text: Str, wanted: [Text], optional: [Str]) -> Sheet {
   var reader = csv.reader(text, ',')
-  has_header = next_filled_row(edit reader)
+  has_header = next_filled_row(edit reader) catch csv.ParseError(e) { fail header_error(e, text) }
   names = if has_header { reader.row.map(name => trim_spaces(name).lower_ascii()) } else { [] }
   used = wanted.filter(name => names.has(name) or not optional.has(name))
   columns = used.map(name => find_column(names, name, reader.line))
@@ -207,7 +207,19 @@ fn find_column(names: [Text], name: Str, line: Size) -> Int {
 }
 
 // In many countries, spreadsheets save CSV with semicolons between the cells.
+const commas_hint = "(save it as CSV with commas)"
+
+// Quotes beside such a semicolon seem to be inside a cell, but doubling them wouldn't help.
+fn header_error(e: csv.ParseError, text: Str) -> FormatError {
+  has_semicolon = text.split('\n').get(e.line - 1) is some(header) and header.has(';')
+  if has_semicolon and e.kind is :bare_quote | :text_after_quote {
+    return FormatError { message: "{e.kind.message()}, on line {e.line} {commas_hint}" }
+  }
+
+  FormatError { message: "{e}" }
+}
+
 fn missing_column_error(names: [Text], name: Str) -> FormatError {
-  advice = if names.any(each => each.has(';')) { " (save it as CSV with commas)" } else { "" }
+  advice = if names.any(each => each.has(';')) { " {commas_hint}" } else { "" }
   FormatError { message: "the header has no column \"{name}\"{advice}" }
 }
