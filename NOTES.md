@@ -1,11 +1,8 @@
 # Notes
 
 ## Open questions about the spec
-- **What should the figure to aim for be when its range holds no step?** The ticket rounds every
-  middle to a step, but for pH 6.85 to 6.95 that gives 6.8, and for exactly 22.2 °C it gives 22.
-  Such water doesn't suit the tank or one of the fish, which breaks rule 2. So in just those cases
-  the figure is the middle to the nearest hundredth, or the lower of two: pH 6.9, and 22.2 °C. A
-  dial or a test kit may not show it. Would you rather have it left out of the line?
+- **Should a space outside a cell's quotes be ignored,** as in `6, "Neon tetra"`? Rule 13 is taken
+  to be about what a cell holds, so this is refused as malformed CSV, with its line.
 
 ## Rules that must always hold
 1. A plan passes exactly when one set of water conditions suits everyone, every shoal is big enough,
@@ -60,7 +57,6 @@
 - Spaces are Unicode's white space, U+200B to U+200D, U+2060 and U+FEFF. Any mix of them is ignored
   at both ends of a heading, a cell or a name that's given to the library, and a cell or a name of
   nothing else is empty. The library still shows a name as its caller spelled it.
-- A quoted cell's ends are inside its quotes. A space of any kind outside them is an error.
 - A quoted cell that holds an LF or a CR is an error in any column, in the header, and in a row
   that's otherwise blank. The error gives the line where the cell begins, even if the row goes wrong
   again on a later line. A quote that's never closed has an error of its own.

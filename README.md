@@ -72,6 +72,13 @@ These limits apply, and a file that breaks one is an error:
 - A `territory_cm2` can't have exactly three digits after its point, since `1.200` may mean 1200.
   Write `1200` or `1.2`.
 
+These limits apply too, but the command can't warn you of them:
+- Units are taken on trust.
+- An unquoted comma in a number, as in `1,200`, starts a new cell. That goes unnoticed if the row is
+  also a cell short.
+- A file that's cut short in its last cell is still read.
+- A second list beside the first is ignored, as extra columns.
+
 Measurements are exact, with up to two decimal places. Every limit includes its end: ranges that
 touch agree, territories may fill the floor, and a fish of exactly `largest_prey_cm` gets eaten.
 
