@@ -63,11 +63,14 @@ to what the customer can provide.
 | `largest_prey_cm` | The length of the largest fish that it will eat, or 0 |
 
 **The proposal** is CSV with the columns `species` and `count`. Lines for the same species add up.
+In both CSV files, columns may come in any order and case. Extra columns and blank rows are ignored.
 
 These limits apply, and a file that breaks one is an error:
 - Cells are separated by commas, and not by semicolons.
 - Files are in UTF-8. In Excel, save them as "CSV UTF-8".
 - A row is one line, so a quoted cell can't hold a line break, even in a column of notes.
+- A quoted cell has no space outside its quotes. Write `6,"Neon tetra"`, and not `6, "Neon tetra"`.
+- A measurement can't need a third decimal place, and is never rounded.
 - A proposal has at least one fish.
 - A `territory_cm2` can't have exactly three digits after its point, since `1.200` may mean 1200.
   Write `1200` or `1.2`.
@@ -78,6 +81,8 @@ These limits apply too, but the command can't warn you of them:
   also a cell short.
 - A file that's cut short in its last cell is still read.
 - A second list beside the first is ignored, as extra columns.
+- A tank is its floor and its water limits. Volume and filtration aren't checked.
+- In the library, a range with one end open gets a useless figure to aim for.
 
 Measurements are exact, with up to two decimal places. Every limit includes its end: ranges that
 touch agree, territories may fill the floor, and a fish of exactly `largest_prey_cm` gets eaten.
