@@ -81,6 +81,14 @@ test "mistakes in a species table" {
   expect complaint(() => read_species(text)) == "{message}, on line 3"
 }
 
+test "a bad cell comes before its row's ranges, and any bad row before a repeated name" {
+  ram = "Ram,26,30,5,7,1,10,2,600,7,0\n"
+  expect complaint(() => read_species("{header}Neon,27,26,6,7,1,10,6,0,3,-1"))
+    == "largest_prey_cm: can't be negative, on line 2"
+  expect complaint(() => read_species("{header}{ram}{ram}Neon,27,26,6,7,1,10,6,0,3,0"))
+    == "temp_min is above temp_max, on line 4"
+}
+
 test "no cell of a species table may be empty, and no column left out" {
   var names = header.trim().split(',').map(name => "{name}")
   var cells = "Ram,26,30,5,7,1,10,2,600,7,0".split(',').map(cell => "{cell}")
@@ -152,6 +160,17 @@ test "a thousands separator takes its turn among a table's mistakes" {
     == "name: can't be blank, on line 2"
   expect complaint(() => read_species(with_territory("1.2cm")))
     == "territory_cm2: must be a number with at most 2 decimal places, on line 2"
+}
+
+test "a later mistake in the row comes first, unless the territory is also a bad number" {
+  (cell, message) = each(
+    ("1.200", "adult_cm: must be more than 0, on line 6"),
+    ("1.234", thousands_on(6)),
+    ("-1.200", thousands_on(6)),
+  )
+  text =
+    "\n{header}Neon tetra,21,27,5,7.5,1,12,6,0,3.5,0\n,,\n\nOscar,22,27,6,8,5,20,1,{cell},0,10\n"
+  expect complaint(() => read_species(text)) == message
 }
 
 test "in a proposal, a territory is just an extra column" {
@@ -298,6 +317,26 @@ test "a head count is a whole number of at least 1" {
     == "count: must be at least 1, on line 2"
   expect complaint(() => read_proposal("species,count\nGuppy,1.5"))
     == "count: must be a whole number, on line 2"
+}
+
+test "any number may have a sign, and spare zeros on either side" {
+  six = each("+6", "006", "6.0", "6.0000")
+  expect read_proposal_with_owned("species,count,owned\nGuppy,{six},{six}")
+    == [Request { species: "Guppy", count: 6, owned: 6 }]
+  expect read_species(with_territory(six)).by_key.values()[0].territory == 6
+}
+
+test "a whole number can't end in a point, or in a point and three zeros" {
+  expect complaint(() => read_proposal("species,count\nGuppy,{each("6.", "1.000")}"))
+    == "count: must be a whole number, on line 2"
+}
+
+test "no number may have an exponent, or be too large to hold" {
+  cell = each("6e0", "1.2E+3", "9223372036854775808")
+  expect complaint(() => read_proposal("species,count\nGuppy,{cell}"))
+    == "count: must be a whole number, on line 2"
+  expect complaint(() => read_species(with_territory(cell)))
+    == "territory_cm2: must be a number with at most 2 decimal places, on line 2"
 }
 
 test "an empty cell, or no such column, means that none are owned" {

@@ -109,6 +109,58 @@ test "a rejected plan exits with 1, and names the same fish in any order" with s
   })
 }
 
+test "a fish that the tank's water doesn't suit is rejected alone" with scenarios {
+  expected = """
+    FAIL: water (pH)
+      Blue ram (2 fish): needs pH 5 to 7
+    The tank offers 7.5 to 8.2.
+
+    """
+  with_shop(() => {
+    write_file("tank.json", `{"floor_cm2": 1800, "water": {"ph": {"min": 7.5, "max": 8.2}}}`)
+    expect propose("Black molly,3\nBlue ram,2\n")
+      == CommandResult { exit_code: 1, stdout: expected }
+  })
+}
+
+test "territories come from the table, even if the proposal has a column for them" with scenarios {
+  proposal = """
+    species,count,territory_cm2
+    Neon tetra,10,
+    Kribensis,2,0.800
+    Blue ram,2,0.900
+    Bristlenose pleco,1,1.200
+
+    """
+  expected = """
+    FAIL: territory
+      Blue ram (2 fish): defends 450 cm² each, 900 cm² in all
+      Kribensis (2 fish): defends 400 cm² each, 800 cm² in all
+      Bristlenose pleco (1 fish): defends 600 cm² each, 600 cm² in all
+    That takes 2300 cm² of floor, and the tank has 1800 cm².
+    Remove any one of these species to end this conflict, then check the plan again.
+
+    """
+  with_plain_tank(() => {
+    expect run_on(proposal) == CommandResult { exit_code: 1, stdout: expected }
+  })
+}
+
+test "two spellings of a name are two fish of one species, which can eat each other"
+    with scenarios {
+  expected = """
+    FAIL: predation
+      Tétraodon nain (2 fish): grows to 2.5 cm, and eats fish of up to 2.5 cm
+    They can eat each other.
+
+    """
+  with_plain_tank(() => {
+    write_file("species.csv", concat([species, "Tétraodon nain,22,28,6.5,8,5,20,1,0,2.5,2.5\n"]))
+    expect propose("TÉTRAODON NAIN,1\nte\u{301}traodon nain,1\n")
+      == CommandResult { exit_code: 1, stdout: expected }
+  })
+}
+
 test "a name with accents is found in any case, and shown as the table has it" with scenarios {
   expected = """
     FAIL: shoal size
@@ -145,6 +197,22 @@ test "a proposal with no fish is a mistake" with scenarios {
   with_shop(() => {
     expect run_on(proposal) == refusal(
       "wanted.csv: there are no fish (put each species on its own line, under the header)"
+    )
+  })
+}
+
+test "a short row is reported before an earlier bad count" with scenarios {
+  with_plain_tank(() => {
+    expect propose("Neon tetra,0\n\nAngelfish\n")
+      == refusal("wanted.csv: a row has a different number of cells than the header, on line 4")
+  })
+}
+
+test "a space outside a cell's quotes is a mistake" with scenarios {
+  with_plain_tank(() => {
+    expect run_on("count,species\n6, \"Neon tetra\"\n") == refusal(
+      "wanted.csv: an unquoted cell contains a quote, on line 2 "
+        + "(put the whole cell in quotes, and double any quote inside it)"
     )
   })
 }
@@ -363,6 +431,24 @@ test "there's no advice if only an empty tank would pass" with scenarios {
   })
 }
 
+test "there's no advice for a list of 21 species" with scenarios {
+  rows = List.filled_by(21, at => "Tetra {at + 1},21,27,5,7.5,1,12,6,0,3.5,0\n").join("")
+  full_shoals = List.filled_by(20, at => "Tetra {at + 1},6\n").join("")
+  expected = """
+    FAIL: shoal size
+      Tetra 21 (5 fish): needs a shoal of at least 6
+    The shoal is too small.
+
+    NO ADVICE: the list has more than 20 species.
+
+    """
+  with_plain_tank(() => {
+    write_file("species.csv", concat([species, rows]))
+    expect advise_on("species,count\n{full_shoals}Tetra 21,5\n")
+      == CommandResult { exit_code: 1, stdout: expected }
+  })
+}
+
 test "a pass gets no advice, and doesn't show what's owned" with scenarios {
   expected = """
     PASS: these fish can share the tank.
@@ -529,6 +615,25 @@ test "no figure is rounded to water that a fish can't live in" with scenarios {
       "Shell dweller,24,28,7.5,9,8,25,1,100,4,0\n",
       "Neon tetra,6\nShell dweller,1",
     ) == CommandResult { stdout: expected }
+  })
+}
+
+test "a range that holds no step gets its middle" with scenarios {
+  limits = `"temperature": { "min": 22.1, "max": 22.3 }, "ph": { "min": 6.85, "max": 6.96 }, `
+    + `"hardness": { "min": 5.5, "max": 5.5 }`
+  expected = """
+    PASS: these fish can share the tank.
+      Bristlenose pleco (3 fish)
+    Keep the water at:
+      temperature: 22.1 to 22.3 °C
+      pH: 6.85 to 6.96
+      hardness: exactly 5.5 dGH
+    Aim for 22.2 °C, pH 6.9, 5.5 dGH.
+
+    """
+  with_shop(() => {
+    write_file("tank.json", `{ "floor_cm2": 1800, "water": { ` + limits + " } }")
+    expect propose("Bristlenose pleco,3\n") == CommandResult { stdout: expected }
   })
 }
 
