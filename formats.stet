@@ -6,7 +6,8 @@ import csv
 import json
 import ./plans { Request }
 import ./rules { Tank }
-import ./species { Area, BodyLength, HeadCount, Length, Name, Species, SpeciesTable, trim_spaces }
+import ./spaces { trim_spaces }
+import ./species { Area, BodyLength, HeadCount, Length, Name, Species, SpeciesTable }
 import ./water { Range, Reading, Water }
 
 // The message says where in the text the mistake is.

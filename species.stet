@@ -3,6 +3,7 @@
 pub module
 
 import unicode
+import ./spaces { trim_spaces }
 import ./water { Water }
 
 pub type Name = Text where not it.is_blank(), "can't be blank"
@@ -33,15 +34,6 @@ pub data DuplicateSpecies { name: Text }
 // Two names mean the same species if they differ only in case or in the spaces around them.
 // The claims take this function on trust, so only its tests would notice a change.
 pub fn key_of(name: Str) -> Text { unicode.name_key(trim_spaces(name)) }
-
-// Spaces are what `is_blank` takes them to be. `unicode.trim` would leave the zero-width ones,
-// which come with pasted text, and which nobody can see.
-internal fn trim_spaces(text: Str) -> Str {
-  unicode.trim_where(
-    text,
-    c => c.is_space() or c is '\u{200b}'..='\u{200d}' | '\u{2060}' | '\u{feff}',
-  )
-}
 
 pub fn SpeciesTable.empty() -> SpeciesTable {
   claim result.by_key.is_empty()
