@@ -15,4 +15,7 @@ fn blank_chars() -> List<Char> {
 }
 
 // `unicode.trim` would leave the zero-width spaces, which come with pasted text and can't be seen.
-pub fn trim_spaces(text: Str) -> Str { unicode.trim_where(text, c => spaces.has(c)) }
+pub fn trim_spaces(text: Str) -> Str { unicode.trim_where(text, is_space) }
+
+// Most cells begin and end with visible ASCII, which needs no search.
+fn is_space(c: Char) -> Bool { c is not '!'..='~' and spaces.has(c) }
