@@ -1,12 +1,7 @@
 import random
-import ./plans { Group }
-import ./samples { draw_tank, draw_wishes, easygoing }
+import ./samples { ask, defending, draw_tank, draw_wishes, easygoing, group, proposal_of, table_of }
 
 const small = Tank { floor: 100 }
-
-fn ask(species: Str, count: HeadCount, owned: Int = 0) -> Request {
-  Request { species, count, owned }
-}
 
 fn neon() -> Species { Species { ..easygoing("Neon"), min_shoal: 6, adult_size: 3 } }
 
@@ -15,8 +10,6 @@ fn angel() -> Species {
 }
 
 fn shop() -> SpeciesTable { SpeciesTable([neon(), angel(), easygoing("Cory")]) }
-
-fn group(species: Species, count: HeadCount) -> Group { Group { species, count } }
 
 test "a pass gets no advice, and a mistake is still a mistake" {
   expect advise(small, shop(), [ask("Neon", 6, owned: 2)]) is none
@@ -67,7 +60,7 @@ test "an empty tank is never advised" {
 }
 
 test "the limit is on the species of a list that's rejected, and comes before any other answer" {
-  listed = List.filled_by(21, row => Species { ..easygoing("{row}"), territory: 1 })
+  listed = List.filled_by(21, row => defending("{row}", 1))
   (known, lines) = (SpeciesTable(listed), listed.map(species => ask(species.name, 1)))
   expect advise(Tank { floor: 21 }, known, lines) is none
   expect advise(Tank { floor: 20 }, known, lines) == :too_many_species
@@ -75,14 +68,19 @@ test "the limit is on the species of a list that's rejected, and comes before an
   expect advise(Tank { floor: 20 }, known, lines[1..] + lines[1..]) is some(:revise(_))
 }
 
-// Draws a wish list with a line for each fish, and holds its advice to what the ticket promises.
+// Advice has to add these lines up again, and match their names in another case.
+fn line_for_each_fish(line: Request) -> List<Request> {
+  List.filled_by(line.count, fish => {
+    ask(line.species.upper_ascii(), 1, owned: if fish < line.owned { 1 } else { 0 })
+  })
+}
+
+// Draws a wish list, and holds its advice to what README.md promises.
 fn try_advice(seed: u64) -> Advice? {
   var rng = random.new(seed)
   (tank, wishes) = (draw_tank(edit rng), draw_wishes(edit rng))
-  known = SpeciesTable(wishes.map(wish => wish.species))
-  var lines = wishes.flat_map(wish => List.filled_by(wish.asked, fish => {
-    ask(wish.species.name.upper_ascii(), 1, owned: if fish < wish.owned { 1 } else { 0 })
-  }))
+  known = table_of(wishes)
+  var lines = proposal_of(wishes).flat_map(line_for_each_fish)
 
   advice = advise(tank, known, lines)
   rng.shuffle(edit lines)

@@ -1,10 +1,6 @@
-import ./samples { easygoing, range }
-import ./species { Area, BodyLength, HeadCount, Length, Name, Species }
+import ./samples { defending, easygoing, group, medium, range }
+import ./species { BodyLength, HeadCount, Length, Name, Species }
 import ./water { Reading, Water }
-
-const medium = Tank { floor: 1000 }
-
-fn group(species: Species, count: HeadCount = 1) -> Group { Group { species, count } }
 
 fn broken_alone(tank: Tank, species: Species, count: HeadCount) -> Rule? {
   lone_conflict(tank, [group(easygoing("Bystander")), group(species, count)]).map(conflict => {
@@ -20,7 +16,7 @@ test "a shoal may be exactly its minimum" {
 }
 
 test "one species may fill the floor exactly" {
-  ram = Species { ..easygoing("Ram"), territory: 250 }
+  ram = defending("Ram", 250)
   expect broken_alone(medium, ram, 4) is none
   expect broken_alone(Tank { floor: 999.99 }, ram, 4) == :territory
   expect broken_alone(medium, ram, Int.max_value()) == :territory
@@ -42,7 +38,7 @@ test "a species has to tolerate some water that the tank can offer" {
 
 test "of several species that fail alone, the first is shown" {
   neon = group(Species { ..easygoing("Neon"), min_shoal: 6 })
-  oscar = group(Species { ..easygoing("Oscar"), territory: 2000 })
+  oscar = group(defending("Oscar", 2000))
   expect lone_conflict(medium, [neon, oscar]) == Conflict { rule: :shoal, groups: [neon] }
   expect lone_conflict(medium, [oscar, neon]) == Conflict { rule: :territory, groups: [oscar] }
 }
@@ -133,27 +129,35 @@ test "if each can eat the other, the smaller is shown as the prey" {
     == Conflict { rule: :predation, groups: [larger, smaller] }
 }
 
-fn defending(name: Name, territory: Area, count: HeadCount = 1) -> Group {
-  group(Species { ..easygoing(name), territory }, count)
-}
-
 test "territories may fill the floor exactly" {
-  expect territory_conflict(medium, [defending("A", 200, 3), defending("B", 400)]) is none
+  expect territory_conflict(medium, [group(defending("A", 200), 3), group(defending("B", 400))])
+    is none
 }
 
 test "a small territory isn't blamed when the large ones overflow without it" {
-  (small, middling, large) = (defending("A", 10), defending("B", 250, 2), defending("C", 600))
+  (small, middling, large) =
+    (group(defending("A", 10)), group(defending("B", 250), 2), group(defending("C", 600)))
   expect territory_conflict(medium, [small, middling, large])
     == Conflict { rule: :territory, groups: [large, middling] }
 }
 
 test "a territory conflict can need every species" {
-  groups = [defending("A", 300), defending("B", 300), defending("C", 300), defending("D", 100.01)]
+  groups = [
+    group(defending("A", 300)),
+    group(defending("B", 300)),
+    group(defending("C", 300)),
+    group(defending("D", 100.01)),
+  ]
   expect territory_conflict(medium, groups) == Conflict { rule: :territory, groups }
 }
 
 test "territories that tie are shown in the order that they came in" {
-  groups = [defending("C", 400), defending("A", 200, 2), defending("D", 500), defending("B", 400)]
+  groups = [
+    group(defending("C", 400)),
+    group(defending("A", 200), 2),
+    group(defending("D", 500)),
+    group(defending("B", 400)),
+  ]
   expect territory_conflict(medium, groups)
     == Conflict { rule: :territory, groups: [groups[2], groups[0], groups[1]] }
 }

@@ -1,10 +1,8 @@
-import ./samples { easygoing }
+import ./samples { ask, easygoing }
 
 fn shop() -> SpeciesTable {
   SpeciesTable([easygoing("Platy"), easygoing("Guppy"), easygoing("Molly")])
 }
-
-fn ask(species: Str, count: HeadCount) -> Request { Request { species, count } }
 
 test "lines for one species add up, and the groups follow the table's order" {
   expect Plan(shop(), [ask("guppy", 2), ask("Platy", 1), ask(" GUPPY", 3)]).groups == [

@@ -1,16 +1,15 @@
 import random
 import ./advice { advise }
-import ./samples { draw_tank, draw_wishes, easygoing, range }
-import ./species { Area, HeadCount, Species, SpeciesTable }
+import ./nearest { Wish }
+import ./samples {
+  ask, defending, draw_tank, draw_wishes, easygoing, medium, proposal_of, range, table_of, wish,
+}
+import ./species { Species, SpeciesTable }
 import ./stocking
 import ./water { Reading }
 
-const medium = Tank { floor: 1000 }
-
-fn report_on(stock: [(Species, HeadCount)], tank: Tank = medium) -> Text {
-  known = SpeciesTable(stock.map(((species, _)) => species))
-  proposal = stock.map(((species, count)) => Request { species: species.name, count })
-  describe(tank, stocking.check(tank, known, proposal))
+fn report_on(wishes: [Wish], tank: Tank = medium) -> Text {
+  describe(tank, stocking.check(tank, table_of(wishes), proposal_of(wishes)))
 }
 
 fn liking(name: Str, water: Water) -> Species { Species { ..easygoing(name), water } }
@@ -20,7 +19,7 @@ const no_bystanders =
 
 test "a pass gives the fish, and the water to keep" {
   guppy = liking("Guppy", Water { temperature: range(20, 28.5), ph: range(7, 7) })
-  expect report_on([(guppy, 3)]) == """
+  expect report_on([wish(guppy, 3)]) == """
     PASS: these fish can share the tank.
       Guppy (3 fish)
     Keep the water at:
@@ -34,7 +33,7 @@ test "a pass gives the fish, and the water to keep" {
 
 test "a limit at just one end isn't called any" {
   water = Water { temperature: range(-0.5, 100), ph: range(6.5, 14), hardness: range(0, 8) }
-  expect report_on([(liking("Ram", water), 1)]) == """
+  expect report_on([wish(liking("Ram", water), 1)]) == """
     PASS: these fish can share the tank.
       Ram (1 fish)
     Keep the water at:
@@ -66,7 +65,7 @@ test "a pass lists each species that was asked for once, with all its fish, in a
 ) {
   names = ["Platy", "guppy", "Neon tetra", "Molly"]
   known = SpeciesTable(names.map(name => easygoing(name)))
-  var proposal = wanted.map(((row, count)) => Request { species: names[row].upper_ascii(), count })
+  var proposal = wanted.map(((row, count)) => ask(names[row].upper_ascii(), count))
   text = describe(medium, stocking.check(medium, known, proposal))
 
   var listing = ""
@@ -127,26 +126,27 @@ test "a water conflict gives the ranges of the condition that it names" {
     (Water { temperature: range(18, 22) }, "temperature", "26 to 30 °C", "18 to 22 °C"),
     (Water { ph: range(7.5, 14) }, "pH", "5 to 7", "7.5 to 14"),
   )
-  expect report_on([(ram, 2)], Tank { ..medium, water }) == """
+  expect report_on([wish(ram, 2)], Tank { ..medium, water }) == """
     FAIL: water ({name})
       Ram (2 fish): needs {name} {needs}
     The tank offers {offers}.
 
     """
-  expect report_on([(ram, 2), (liking("Other", water), 1)]).contains("\nNo {name} suits both.\n")
+  expect report_on([wish(ram, 2), wish(liking("Other", water), 1)])
+    .contains("\nNo {name} suits both.\n")
 }
 
 test "a water conflict gives both ranges" {
   soft = liking("Ram", Water { hardness: range(1, 8) })
   hard = Water { hardness: range(10, 25) }
-  expect report_on([(liking("Molly", hard), 3), (soft, 2)]) == """
+  expect report_on([wish(liking("Molly", hard), 3), wish(soft, 2)]) == """
     FAIL: water (hardness)
       Ram (2 fish): needs hardness 1 to 8 dGH
       Molly (3 fish): needs hardness 10 to 25 dGH
     No hardness suits both.
     {no_bystanders}
     """
-  expect report_on([(soft, 2)], Tank { ..medium, water: hard }) == """
+  expect report_on([wish(soft, 2)], Tank { ..medium, water: hard }) == """
     FAIL: water (hardness)
       Ram (2 fish): needs hardness 1 to 8 dGH
     The tank offers 10 to 25 dGH.
@@ -155,7 +155,7 @@ test "a water conflict gives both ranges" {
 }
 
 test "a shoal conflict gives the minimum" {
-  expect report_on([(Species { ..easygoing("Neon"), min_shoal: 6 }, 4)]) == """
+  expect report_on([wish(Species { ..easygoing("Neon"), min_shoal: 6 }, 4)]) == """
     FAIL: shoal size
       Neon (4 fish): needs a shoal of at least 6
     The shoal is too small.
@@ -164,9 +164,9 @@ test "a shoal conflict gives the minimum" {
 }
 
 test "a territory conflict adds up the floor" {
-  ram = Species { ..easygoing("Ram"), territory: 300.05 }
-  pleco = Species { ..easygoing("Pleco"), territory: 400 }
-  expect report_on([(pleco, 1), (ram, 2)]) == """
+  ram = defending("Ram", 300.05)
+  pleco = defending("Pleco", 400)
+  expect report_on([wish(pleco, 1), wish(ram, 2)]) == """
     FAIL: territory
       Ram (2 fish): defends 300.05 cm² each, 600.1 cm² in all
       Pleco (1 fish): defends 400 cm² each, 400 cm² in all
@@ -176,7 +176,7 @@ test "a territory conflict adds up the floor" {
 }
 
 test "a conflict of three species lists and adds up all three" {
-  stock = ["A", "B", "C"].map(name => (Species { ..easygoing(name), territory: 20 }, HeadCount(2)))
+  stock = ["A", "B", "C"].map(name => wish(defending(name, 20), 2))
   expect report_on(stock, Tank { floor: 119.99 }) == """
     FAIL: territory
       A (2 fish): defends 20 cm² each, 40 cm² in all
@@ -189,14 +189,14 @@ test "a conflict of three species lists and adds up all three" {
 
 test "a predation conflict says who eats whom" {
   gulper = Species { ..easygoing("Gulper"), adult_size: 20, largest_prey: 25 }
-  expect report_on([(easygoing("Neon"), 6), (gulper, 1)]) == """
+  expect report_on([wish(easygoing("Neon"), 6), wish(gulper, 1)]) == """
     FAIL: predation
       Gulper (1 fish): eats fish of up to 25 cm
       Neon (6 fish): grows to 5 cm
     Gulper can eat Neon.
     {no_bystanders}
     """
-  expect report_on([(gulper, 2)]) == """
+  expect report_on([wish(gulper, 2)]) == """
     FAIL: predation
       Gulper (2 fish): grows to 20 cm, and eats fish of up to 25 cm
     They can eat each other.
@@ -208,12 +208,12 @@ test "a customer whose plan still fails after a removal was told to check it aga
   var rng = random.new(0), still_failing = 0
   for _ in 0..1000 {
     tank = draw_tank(edit rng)
-    stock = draw_wishes(edit rng).map(wish => (wish.species, wish.asked))
+    stock = draw_wishes(edit rng)
     text = report_on(stock, tank)
     if not text.contains("\nRemove ") { continue }
 
-    for (removed, _) in stock {
-      rest = stock.filter(((species, _)) => species != removed)
+    for removed in stock.map(wish => wish.species) {
+      rest = stock.filter(wish => wish.species != removed)
       if text.contains("\n  {removed.name} (") and report_on(rest, tank).starts_with("FAIL") {
         expect text.ends_with("check the plan again.\n") and not text.contains("pass")
         still_failing += 1
@@ -226,38 +226,49 @@ test "a customer whose plan still fails after a removal was told to check it aga
 
 test "a name can't add a line to the report" {
   forged = Species { ..easygoing("Neon\nPASS"), min_shoal: 6 }
-  expect report_on([(forged, 1)]).lines().size == 3
-  expect report_on([(forged, 6)]).lines().size == 6
+  expect report_on([wish(forged, 1)]).lines().size == 3
+  expect report_on([wish(forged, 6)]).lines().size == 6
 }
 
 test "a name can't steer a terminal" {
   forged = Species { ..easygoing("Neon{each("\r", "\u{1b}", "\u{202e}")}PASS"), min_shoal: 6 }
-  expect report_on([(forged, 1)]).contains("  Neon\u{fffd}PASS (1 fish)")
-  expect report_on([(forged, 6)]).contains("\n  Neon\u{fffd}PASS (6 fish)\n")
+  expect report_on([wish(forged, 1)]).contains("  Neon\u{fffd}PASS (1 fish)")
+  expect report_on([wish(forged, 6)]).contains("\n  Neon\u{fffd}PASS (6 fish)\n")
 }
 
 test "a number reads back as the same number" (reading: Reading) {
   expect Reading.read(number(reading.units)) == reading
 }
 
-test "every verdict can be described" (tank: Tank, stock: List<(Species, HeadCount)>) {
-  renamed = List.filled_by(stock.size, at => (Species { ..stock[at].0, name: "{at}" }, stock[at].1))
-  expect report_on(renamed, tank).lines().size >= 3
+// Generated species may share a name, which a table would refuse.
+fn numbered(drawn: [Wish]) -> List<Wish> {
+  List.filled_by(drawn.size, at => Wish {
+    ..drawn[at],
+    species: Species { ..drawn[at].species, name: "{at}" },
+  })
+}
+
+test "every verdict can be described" (tank: Tank, drawn: List<Wish>) {
+  expect report_on(numbered(drawn), tank).lines().size >= 3
 }
 
 // ## Advice
-// Each species comes with the number asked for and the number owned.
-fn advice_on(stock: [(Species, HeadCount, Int)], tank: Tank = medium) -> Text {
-  known = SpeciesTable(stock.map(((species, _, _)) => species))
-  proposal = stock.map(((species, count, owned)) => Request { species: species.name, count, owned })
-  describe_advice(advise(tank, known, proposal) else return "")
+// The text is empty for a pass, which gets no advice.
+fn advice_text(wishes: [Wish], tank: Tank = medium) -> Text {
+  describe_advice(advise(tank, table_of(wishes), proposal_of(wishes)) else return "")
 }
 
 test "advice lists the changes, then the fish and the water" {
   neon = Species { ..liking("Neon", Water { ph: range(5, 7) }), min_shoal: 6 }
   molly = liking("Molly", Water { ph: range(7.5, 8) })
   (ram, pleco, krib) = (defending("Ram", 300), defending("Pleco", 400), defending("Krib", 250))
-  expect advice_on([(neon, 3, 1), (molly, 4, 0), (ram, 1, 0), (pleco, 1, 1), (krib, 2, 0)]) == """
+  expect advice_text([
+    wish(neon, 3, owned: 1),
+    wish(molly, 4),
+    wish(ram, 1),
+    wish(pleco, 1, owned: 1),
+    wish(krib, 2),
+  ]) == """
     ADVICE: make these changes.
       Neon, from 3 to 6: shoal size
       Molly, from 4 to 0: water (pH), with Neon
@@ -276,25 +287,22 @@ test "advice lists the changes, then the fish and the water" {
     """
 }
 
-fn defending(name: Str, territory: Area) -> Species { Species { ..easygoing(name), territory } }
-
 test "when there's no advice, one line says why" {
   (ram, pleco) = (defending("Ram", 300), defending("Pleco", 1001))
-  expect advice_on([(ram, 4, 4)])
+  expect advice_text([wish(ram, 4, owned: 4)])
     == "NO ADVICE: the fish already owned can't all stay: territory, with Ram\n"
-  expect advice_on([(ram, 1, 1), (pleco, 1, 1)], Tank { floor: 1300 })
+  expect advice_text([wish(ram, 1, owned: 1), wish(pleco, 1, owned: 1)], Tank { floor: 1300 })
     == "NO ADVICE: the fish already owned can't all stay: territory, with Pleco, Ram\n"
-  expect advice_on([(pleco, 1, 0)]) == "NO ADVICE: none of these species can live in this tank.\n"
+  expect advice_text([wish(pleco, 1)])
+    == "NO ADVICE: none of these species can live in this tank.\n"
   expect describe_advice(:too_many_species) == "NO ADVICE: the list has more than 20 species.\n"
 }
 
 test "advice has the same water and figures as a pass of its fish" (seed: u64) {
   var rng = random.new(seed)
   (tank, wishes) = (draw_tank(edit rng), draw_wishes(edit rng))
-  known = SpeciesTable(wishes.map(wish => wish.species))
-  proposal =
-    wishes.map(wish => Request { species: wish.species.name, count: wish.asked, owned: wish.owned })
-  advice = advise(tank, known, proposal) else return
+  known = table_of(wishes)
+  advice = advise(tank, known, proposal_of(wishes)) else return
   text = describe_advice(advice)
   expect text.contains("\nAim for ") == (advice is :revise(_))
   if advice is :revise(revision) {
@@ -311,7 +319,7 @@ test "advice shows the owned fish, or says that it read none if it takes any fis
 ) {
   var rng = random.new(seed)
   (tank, wishes) = (draw_tank(edit rng), draw_wishes(edit rng))
-  text = advice_on(wishes.map(wish => (wish.species, wish.asked, wish.owned)), tank)
+  text = advice_text(wishes, tank)
   some(plan) = text.cut_text("Then these fish can share the tank:").1 else {
     expect not text.contains(none_owned)
     return
@@ -339,7 +347,7 @@ fn fish_told(plan: Str, name: Str) -> (Int, Text)? {
 test "a name can't add a line to advice, or steer a terminal" {
   mark = each("\n", "\r", "\u{1b}", "\u{202e}")
   (first, second) = (defending("A{mark}B", 400), defending("C{mark}D", 500))
-  expect advice_on([(first, 2, 0), (second, 1, 0)]).starts_with("""
+  expect advice_text([wish(first, 2), wish(second, 1)]).starts_with("""
     ADVICE: make these changes.
       A\u{fffd}B, from 2 to 1: territory, with C\u{fffd}D
     Then these fish can share the tank:
@@ -347,15 +355,11 @@ test "a name can't add a line to advice, or steer a terminal" {
       C\u{fffd}D (1 fish)
     Keep the water at:
     """)
-  expect advice_on([(first, 3, 3)]).ends_with("stay: territory, with A\u{fffd}B\n")
+  expect advice_text([wish(first, 3, owned: 3)]).ends_with("stay: territory, with A\u{fffd}B\n")
 }
 
-test "all advice can be described" (tank: Tank, drawn: [(Species, Request); 4]) {
-  stock = List.filled_by(drawn.size, at => {
-    (species, request) = drawn[at]
-    (Species { ..species, name: "{at}" }, request.count, request.owned)
-  })
-
-  passes = report_on(stock.map(((species, count, _)) => (species, count)), tank).starts_with("PASS")
-  expect advice_on(stock, tank).contains("ADVICE: ") == not passes
+test "all advice can be described" (tank: Tank, drawn: [Wish; 4]) {
+  stock = numbered(drawn)
+  passes = report_on(stock, tank).starts_with("PASS")
+  expect advice_text(stock, tank).contains("ADVICE: ") == not passes
 }

@@ -1,15 +1,28 @@
 // Helpers that several modules' tests share.
 import random
 import ./nearest { Wish }
+import ./plans { Group, Request }
 import ./rules { Tank }
-import ./species { Centimeters, Name, Species, SquareCentimeters }
+import ./species { Area, Centimeters, HeadCount, Name, Species, SpeciesTable, SquareCentimeters }
 import ./water { Range, Reading, Water }
+
+pub const medium = Tank { floor: 1000 }
 
 pub fn range(min: Reading, max: Reading) -> Range { Range { min, max } }
 
 // A species that gets along with anything. A test changes just the fields that it's about.
 pub fn easygoing(take name: Name) -> Species {
   Species { name, water: Water {}, min_shoal: 1, territory: 0, adult_size: 5, largest_prey: 0 }
+}
+
+pub fn defending(name: Name, territory: Area) -> Species {
+  Species { ..easygoing(name), territory }
+}
+
+pub fn group(species: Species, count: HeadCount = 1) -> Group { Group { species, count } }
+
+pub fn ask(species: Str, count: HeadCount, owned: Int = 0) -> Request {
+  Request { species, count, owned }
 }
 
 // ## Spaces
@@ -35,7 +48,17 @@ fn draw_spaces(edit rng: random.Rng) -> Text {
   spaces
 }
 
-// ## Wish lists that need advice
+// ## Wish lists
+pub fn wish(species: Species, asked: HeadCount, owned: Int = 0) -> Wish {
+  Wish { species, asked, owned }
+}
+
+pub fn table_of(wishes: [Wish]) -> SpeciesTable { SpeciesTable(wishes.map(wish => wish.species)) }
+
+pub fn proposal_of(wishes: [Wish]) -> List<Request> {
+  wishes.map(wish => ask(wish.species.name, wish.asked, wish.owned))
+}
+
 // The numbers are small, so that plans tie and floors fill exactly. No count or shoal is above 4.
 pub fn draw_tank(edit rng: random.Rng) -> Tank {
   Tank { floor: SquareCentimeters(rng.below(14)), water: draw_water(edit rng) }

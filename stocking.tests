@@ -1,6 +1,6 @@
 import random
 import ./rules { Rule }
-import ./samples { easygoing, range }
+import ./samples { ask, defending, easygoing, range }
 import ./species { Centimeters, Species, SquareCentimeters }
 
 test "an empty tank passes" (tank: Tank) {
@@ -16,23 +16,19 @@ test "a plan that passes comes with the water that suits the tank and everyone i
       water: Water { temperature: range(24, 30), hardness: range(2, 9) },
     },
   ])
-  expect check(tank, known, [
-    Request { species: "A", count: 1 },
-    Request { species: "B", count: 1 },
-  ])
-    == :accepted(Pass {
-      groups: known.by_key.values().map(species => Group { species, count: 1 }),
-      water: Water { temperature: range(24, 26), ph: range(7, 7.5), hardness: range(2, 9) },
-    })
+  expect check(tank, known, [ask("A", 1), ask("B", 1)]) == :accepted(Pass {
+    groups: known.by_key.values().map(species => Group { species, count: 1 }),
+    water: Water { temperature: range(24, 26), ph: range(7, 7.5), hardness: range(2, 9) },
+  })
 }
 
 test "three territories aren't blamed while two of the species clash in another way" {
   known = SpeciesTable([
-    Species { ..easygoing("A"), territory: 40 },
-    Species { ..easygoing("B"), territory: 40 },
+    defending("A", 40),
+    defending("B", 40),
     Species { ..easygoing("C"), territory: 40, largest_prey: 5, adult_size: 20 },
   ])
-  proposal = ["A", "B", "C"].map(species => Request { species, count: 1 })
+  proposal = ["A", "B", "C"].map(name => ask(name, 1))
   expect check(Tank { floor: 100 }, known, proposal) is :rejected(conflict)
     and conflict.rule == :predation
     and conflict.groups.map(group => group.species.name) == ["C", "A"]
@@ -65,7 +61,7 @@ test "predation is shown before temperature, pH, hardness and territory, in that
 }
 
 fn rule_shown(first: Species, second: Species) -> Rule? {
-  proposal = [first, second].map(species => Request { species: species.name, count: 1 })
+  proposal = [first, second].map(species => ask(species.name, 1))
   verdict = check(Tank { floor: 100 }, SpeciesTable([first, second]), proposal)
   if verdict is :rejected(conflict) { conflict.rule } else { none }
 }
@@ -91,7 +87,7 @@ data ModelTank { spans: [Span; 3], floor: Int }
 fn broken_rules(tank: ModelTank, stock: [Fish]) -> List<Rule> {
   var broken = List<Rule>()
   for at, condition in Condition.all {
-    spans = [tank.spans[at]].map(span => span) + stock.map(fish => fish.spans[at])
+    spans = [tank.spans[at]] + stock.map(fish => fish.spans[at])
     if not [0, 1, 2, 3, 4].any(level => spans.all(span => span.low <= level <= span.high)) {
       broken.push(:water(condition))
     }
@@ -193,9 +189,7 @@ fn try_against_model(seed: u64) -> Conflict? {
 
   // Each fish gets a line of its own, so that the lines have to be added up.
   var proposal = List<Request>()
-  for at, fish in stock {
-    proposal.grow_by(fish.count, Request { species: "{at}", count: 1 })
-  }
+  for at, fish in stock { proposal.grow_by(fish.count, ask("{at}", 1)) }
 
   verdict = check(tank, known, proposal)
   rng.shuffle(edit proposal)
