@@ -1,13 +1,24 @@
 import random
-import ./samples { padded, range }
+import ./samples { ask, padded, range }
 
 const header = "name,temp_min,temp_max,ph_min,ph_max,hardness_min,hardness_max,"
   + "min_shoal,territory_cm2,adult_cm,largest_prey_cm\n"
 
-fn complaint<T>(read: fn() -> T fails FormatError) -> Text {
+// Returns the error's message, or none if the text is read.
+fn complaint<T>(read: fn() -> T fails FormatError) -> Text? {
   _ = read() catch e { return e.message }
-  "none"
+  none
 }
+
+// `line` has no quotes.
+fn cells_in(line: Str) -> List<Text> { line.trim().split(',').map(cell => "{cell}") }
+
+// Returns the position of a column of the species table.
+fn column(name: Str) -> Int {
+  cells_in(header).find_where(heading => heading == name) else panic("the header has that column")
+}
+
+fn one_of(choices: [Text], edit rng: random.Rng) -> Text { choices[rng.below(choices.size)] }
 
 test "a tank needs only its floor" {
   expect read_tank(`{"floor_cm2": 1800.5}`) == Tank { floor: 1800.5 }
@@ -38,7 +49,7 @@ test "mistakes in a tank" {
     (`{"floor_cm2": 1, "floor_cm2": 2}`, "appears twice"),
     (`{"floor_cm2": 1.005}`, "must have at most 2 digits after the point"),
   )
-  expect complaint(() => read_tank(text)).ends_with(message)
+  expect complaint(() => read_tank(text)) is some(told) and told.ends_with(message)
 }
 
 test "each column of the species table goes to its own field" {
@@ -90,21 +101,35 @@ test "a bad cell comes before its row's ranges, and any bad row before a repeate
 }
 
 test "no cell of a species table may be empty, and no column left out" {
-  var names = header.trim().split(',').map(name => "{name}")
-  var cells = "Ram,26,30,5,7,1,10,2,600,7,0".split(',').map(cell => "{cell}")
+  var names = cells_in(header)
+  var cells = cells_in("Ram,26,30,5,7,1,10,2,600,7,0")
   at = each(0..names.size)
   cells[at] = ""
-  expect complaint(() => read_species(header + cells.join(","))).starts_with("{names[at]}: ")
+  expect complaint(() => read_species(header + cells.join(","))) is some(told)
+    and told.starts_with("{names[at]}: ")
 
   name = names.remove(at)
   expect complaint(() => read_species(names.join(","))) == "the header has no column \"{name}\""
 }
 
 test "only zeros may follow the second decimal place, in any measurement but a territory" {
-  (cells, at) = ("Ram,26,30,5,7,1,10,2,600,7,1".split(',').list(), each(1, 2, 3, 4, 5, 6, 9, 10))
+  cells = cells_in("Ram,26,30,5,7,1,10,2,600,7,1")
+  at = column(
+    each(
+      "temp_min",
+      "temp_max",
+      "ph_min",
+      "ph_max",
+      "hardness_min",
+      "hardness_max",
+      "adult_cm",
+      "largest_prey_cm",
+    )
+  )
   (before, after) =
     (header + cells[..at + 1].join(","), cells[at + 1..].map(cell => ",{cell}").join(""))
-  expect complaint(() => read_species("{before}.001{after}")).contains("at most 2 decimal places")
+  expect complaint(() => read_species("{before}.001{after}")) is some(told)
+    and told.contains("at most 2 decimal places")
   expect read_species("{before}.500{after}") == read_species("{before}.5{after}")
 }
 
@@ -126,7 +151,8 @@ test "a territory that could have a point between its thousands is refused, in a
   var rng = random.new(seed), cells = cells_of(Species { ..drawn, name: "Oscar" })
 
   // Those that end in 0 are the dangerous ones, since they're valid decimals too.
-  cells[8] = padded("{thousands}.{each(ones / 10 * 10, Int(ones)).zero_pad(3)}", edit rng)
+  cells[column("territory_cm2")] =
+    padded("{thousands}.{each(ones / 10 * 10, Int(ones)).zero_pad(3)}", edit rng)
   text = lay_out(header, [cells], seed)
   line = text.cut_text("Oscar").0.count("\n") + 1
   expect complaint(() => read_species(text)) == thousands_on(line)
@@ -174,23 +200,18 @@ test "a later mistake in the row comes first, unless the territory is also a bad
 }
 
 test "in a proposal, a territory is just an extra column" {
-  expect read_proposal("species,count,territory_cm2\nOscar,4,1.200")
-    == [Request { species: "Oscar", count: 4 }]
+  expect read_proposal("species,count,territory_cm2\nOscar,4,1.200") == [ask("Oscar", 4)]
 }
 
 test "a proposal may be laid out as a spreadsheet would save it" {
   text =
     "\u{feff}Count, Species,Note\r\n6, Neon tetra ,\r\n,,\r\n\r\n2,\"Pleco, bristlenose\",shy\r\n"
-  expect read_proposal(text) == [
-    Request { species: "Neon tetra", count: 6 },
-    Request { species: "Pleco, bristlenose", count: 2 },
-  ]
+  expect read_proposal(text) == [ask("Neon tetra", 6), ask("Pleco, bristlenose", 2)]
 }
 
 test "a blank row is ignored wherever it is, however many cells it has" {
   blank = each("", "  ", "\t", ",", ",,,", `" ",""`)
-  expect read_proposal("{blank}\nspecies,count\n{blank}\nGuppy,6\n{blank}")
-    == [Request { species: "Guppy", count: 6 }]
+  expect read_proposal("{blank}\nspecies,count\n{blank}\nGuppy,6\n{blank}") == [ask("Guppy", 6)]
   expect complaint(() => read_proposal("{blank}\nspecies,count\n{blank}\nGuppy,0"))
     == "count: must be at least 1, on line 4"
   expect complaint(() => read_proposal(blank)) == "the header has no column \"species\""
@@ -245,8 +266,7 @@ test "a species table's notes are held to one line too" {
 
 test "a note on one line may have commas, numbers and doubled quotes" {
   note = each("Bags of 6, 12, 24", `about 1"" long`, "sizes 2, 3, 4", ",Molly,2,")
-  expect read_proposal("species,count,note\r\nGuppy,6,\"{note}\"\r\n")
-    == [Request { species: "Guppy", count: 6 }]
+  expect read_proposal("species,count,note\r\nGuppy,6,\"{note}\"\r\n") == [ask("Guppy", 6)]
 }
 
 test "a ditto mark is blamed, and not the row that it runs into" {
@@ -269,7 +289,7 @@ test "a malformed row is reported before an earlier bad value, but not an earlie
 
 test "extra columns are ignored, even if they have the same name" {
   expect read_proposal("note,species,{each("note", "Note", "")},count,\na,Guppy,b,6,c")
-    == [Request { species: "Guppy", count: 6 }]
+    == [ask("Guppy", 6)]
 }
 
 test "a column that's used can't be there twice" {
@@ -280,7 +300,7 @@ test "a column that's used can't be there twice" {
 test "any kind of space around a heading or a cell is ignored" {
   space = each(" ", "\t", "\u{a0}", "\u{202f}", "\u{3000}")
   expect read_proposal("{space}species,count{space}\nGuppy{space},{space}6{space}")
-    == [Request { species: "Guppy", count: 6 }]
+    == [ask("Guppy", 6)]
 
   row = "Ram,26,30.5,5,7,1,10,2,600,7,1.5"
   expect read_species((header + row).replace(",", "{space},{space}")) == read_species(header + row)
@@ -306,8 +326,7 @@ test "a header that lacks a column and has a semicolon gets advice" {
 }
 
 test "any other semicolon is just text" {
-  expect read_proposal("species,count,size; color\nGuppy,6,small; red")
-    == [Request { species: "Guppy", count: 6 }]
+  expect read_proposal("species,count,size; color\nGuppy,6,small; red") == [ask("Guppy", 6)]
   expect complaint(() => read_proposal("species,number\nGuppy;6"))
     == "the header has no column \"count\""
 }
@@ -322,7 +341,7 @@ test "a head count is a whole number of at least 1" {
 test "any number may have a sign, and spare zeros on either side" {
   six = each("+6", "006", "6.0", "6.0000")
   expect read_proposal_with_owned("species,count,owned\nGuppy,{six},{six}")
-    == [Request { species: "Guppy", count: 6, owned: 6 }]
+    == [ask("Guppy", 6, owned: 6)]
   expect read_species(with_territory(six)).by_key.values()[0].territory == 6
 }
 
@@ -342,13 +361,12 @@ test "no number may have an exponent, or be too large to hold" {
 test "an empty cell, or no such column, means that none are owned" {
   expect read_proposal_with_owned("species,count,Owned\nGuppy,6,6\nMolly,3, \nGuppy,2,0\nRam,2,1")
     == [
-      Request { species: "Guppy", count: 6, owned: 6 },
-      Request { species: "Molly", count: 3, owned: 0 },
-      Request { species: "Guppy", count: 2, owned: 0 },
-      Request { species: "Ram", count: 2, owned: 1 },
+      ask("Guppy", 6, owned: 6),
+      ask("Molly", 3, owned: 0),
+      ask("Guppy", 2, owned: 0),
+      ask("Ram", 2, owned: 1),
     ]
-  expect read_proposal_with_owned("species,count\nGuppy,6")
-    == [Request { species: "Guppy", count: 6, owned: 0 }]
+  expect read_proposal_with_owned("species,count\nGuppy,6") == [ask("Guppy", 6, owned: 0)]
   expect complaint(() => read_proposal_with_owned("species,owned\nGuppy,6"))
     == "the header has no column \"count\""
 }
@@ -363,15 +381,14 @@ test "the number owned is a whole number from 0 to its own line's count, if it's
   )
   text = "species,count,owned\nGuppy,10,\n\nGuppy,6,{cell}"
   expect complaint(() => read_proposal_with_owned(text)) == "owned: {message}, on line 4"
-  expect read_proposal(text)
-    == [Request { species: "Guppy", count: 10 }, Request { species: "Guppy", count: 6 }]
+  expect read_proposal(text) == [ask("Guppy", 10), ask("Guppy", 6)]
 }
 
 test "a second column of owned fish is only a mistake if they're read" {
   text = "species,count,owned,OWNED\nGuppy,6,1,2"
   expect complaint(() => read_proposal_with_owned(text))
     == "two columns have the same name, on line 1"
-  expect read_proposal(text) == [Request { species: "Guppy", count: 6 }]
+  expect read_proposal(text) == [ask("Guppy", 6)]
 }
 
 test "damaged text is read or refused, and never panics" (position: u16, new_byte: u8?) {
@@ -394,12 +411,11 @@ test "damaged text is read or refused, and never panics" (position: u16, new_byt
 // Writes the rows with their columns shuffled, an extra column, and blank rows here and there.
 fn lay_out(names: Str, rows: [List<Text>], seed: u64) -> Text {
   var rng = random.new(seed), text = ""
-  heading = names.trim()
-    .split(',')
-    .map(name => if rng.below(2) == 0 { name.upper_ascii() } else { " {name}" })
+  heading =
+    cells_in(names).map(name => if rng.below(2) == 0 { name.upper_ascii() } else { " {name}" })
   var order = List.filled_by(heading.size + 1, at => at)
   rng.shuffle(edit order)
-  for row in [heading].map(row => row) + rows {
+  for row in [heading] + rows {
     if rng.below(3) == 0 { text.add(" ,".repeat(rng.below(4)) + "\n") }
     cells = order.map(at => row.get(at) else "a \"note\", with a comma")
     text.add(cells.map(cell => "\"{cell.replace("\"", "\"\"")}\"").join(","))
@@ -416,7 +432,7 @@ test "every line of a proposal is read, in order" (drawn: List<Request>, seed: u
   lines = drawn.map(line => Request { ..line, species: bracketed(line.species) })
   proposal = lines + lines  // A line that's repeated counts twice.
   unowned = proposal.map(line => Request { ..line, owned: 0 })
-  rows = proposal.map(line => [line.species, "{line.count}", "{line.owned}"].map(cell => cell))
+  rows: List<List<Text>> = proposal.map(line => [line.species, "{line.count}", "{line.owned}"])
   expect read_proposal(lay_out("species,count", rows.map(row => copy row[..2]), seed)) == unowned
 
   text = lay_out("species,count,owned", rows, seed)
@@ -460,8 +476,13 @@ fn expect_spaces_ignored<T: Equal + Owned>(
   var rng = random.new(seed), plain = "", spaced = ""
   for line in text.lines() {
     for at, sound in line.split(',').list() {
-      cell = if rng.below(30) == 0 { draw(["", "0", "owned", "Ram"], edit rng) } else { "{sound}" }
-      (comma, quote) = (if at == 0 { "" } else { "," }, draw(["", "\""], edit rng))
+      cell = if rng.below(30) == 0 {
+        one_of(["", "0", "owned", "Ram"], edit rng)
+      } else {
+        "{sound}"
+      }
+
+      (comma, quote) = (if at == 0 { "" } else { "," }, one_of(["", "\""], edit rng))
       plain.add("{comma}{cell}")
       spaced.add("{comma}{quote}{padded(cell, edit rng)}{quote}")
     }
@@ -472,7 +493,7 @@ fn expect_spaces_ignored<T: Equal + Owned>(
 
   message = complaint(() => read(plain))
   expect complaint(() => read(spaced)) == message
-  if message == "none" { expect read(spaced) == read(plain) }
+  if message is none { expect read(spaced) == read(plain) }
 }
 
 test "no mix of spaces around headings and cells changes how a proposal is read" (seed: u64) {
@@ -506,40 +527,39 @@ data TypedFile { text: Text, first_faulty_line: Int? }
 // Adds blank rows, and up to three columns of notes. Any line may get a faulty note.
 fn with_typed_notes(names: Str, rows: [List<Text>], seed: u64) -> TypedFile {
   var rng = random.new(seed), lines = List<List<Text>>()
-  heading = names.trim().split(',').map(name => "{name}")
+  heading = cells_in(names)
   columns = List.filled_by(1 + rng.below(3), _ => rng.below(heading.size + 1)).sorted()
-  for row in [heading].map(row => row) + rows {
+  for row in [heading] + rows {
     if rng.below(4) == 0 { lines.push([]) }
     lines.push(row)
   }
 
   var file = TypedFile { text: "", first_faulty_line: none }
   for at, line in lines {
-    var notes = columns.map(_ => if line.is_empty() { "" } else { draw(sound_notes, edit rng) })
+    var notes = columns.map(_ => if line.is_empty() { "" } else { one_of(sound_notes, edit rng) })
     if rng.below(4) == 0 {
-      notes[rng.below(notes.size)] = draw(faulty_notes, edit rng)
+      notes[rng.below(notes.size)] = one_of(faulty_notes, edit rng)
       file.first_faulty_line = file.first_faulty_line else (at + 1)
     }
 
     var cells = copy line
-    for note_at, column in reverse columns { cells.insert(min(column, line.size), notes[note_at]) }
+    for note_at, place in reverse columns { cells.insert(min(place, line.size), notes[note_at]) }
     file.text.add(cells.join(",") + if rng.below(2) == 0 { "\n" } else { "\r\n" })
   }
 
   file
 }
 
-fn draw(notes: [Text], edit rng: random.Rng) -> Text { notes[rng.below(notes.size)] }
-
 test "whatever quotes its notes have, a proposal is read whole or refused" (
   counts: [HeadCount; 3],
   seed: u64,
 ) {
-  proposal = List.filled_by(3, at => Request { species: "Fish {at}", count: counts[at] })
-  rows = proposal.map(line => [line.species, "{line.count}"].map(cell => cell))
+  proposal = List.filled_by(3, at => ask("Fish {at}", counts[at]))
+  rows: List<List<Text>> = proposal.map(line => [line.species, "{line.count}"])
   file = with_typed_notes("species,count", rows, seed)
   if file.first_faulty_line is some(line) {
-    expect complaint(() => read_proposal(file.text)).contains(", on line {line}")
+    expect complaint(() => read_proposal(file.text)) is some(told)
+      and told.contains(", on line {line}")
   } else {
     expect read_proposal(file.text) == proposal
   }
@@ -552,7 +572,8 @@ test "whatever quotes its notes have, a table is read whole or refused" (
   listed = List.filled_by(3, at => Species { ..drawn[at], name: "Fish {at}" })
   file = with_typed_notes(header, listed.map(cells_of), seed)
   if file.first_faulty_line is some(line) {
-    expect complaint(() => read_species(file.text)).contains(", on line {line}")
+    expect complaint(() => read_species(file.text)) is some(told)
+      and told.contains(", on line {line}")
   } else {
     expect read_species(file.text).by_key.values() == listed
   }
@@ -563,15 +584,15 @@ test "whatever quotes its notes have, a table is read whole or refused" (
 // quoted.
 fn with_semicolons(text: Str, seed: u64) -> Text {
   var rng = random.new(seed)
-  end = draw(["\n", "\r\n"], edit rng)
-  var saved = draw(["", "\u{feff}"], edit rng)
+  end = one_of(["\n", "\r\n"], edit rng)
+  var saved = one_of(["", "\u{feff}"], edit rng)
   for _ in 0..rng.below(3) {
-    saved.add(draw(["", " ", ";", `""`, `"";""`], edit rng) + end)
+    saved.add(one_of(["", " ", ";", `""`, `"";""`], edit rng) + end)
   }
 
   for line in text.lines() {
-    cells = line.split(',').map(cell => draw(["{cell}", "\"{cell}\""], edit rng))
-    saved.add((cells + [draw(sound_notes, edit rng)]).join(";") + end)
+    cells = line.split(',').map(cell => one_of(["{cell}", "\"{cell}\""], edit rng))
+    saved.add((cells + [one_of(sound_notes, edit rng)]).join(";") + end)
   }
 
   saved
@@ -585,7 +606,7 @@ test "however a file with semicolons is quoted, its only hint is to use commas" 
     complaint(() => read_proposal_with_owned(proposal)),
     complaint(() => read_species(listed)),
   )
-  expect message.cut('(').1 == "save it as CSV with commas)"
+  expect message is some(told) and told.cut('(').1 == "save it as CSV with commas)"
 }
 
 test "a semicolon changes no other hint" {
@@ -598,5 +619,5 @@ test "a semicolon changes no other hint" {
     ("\"species;count\n", "a quote isn't closed, on line 1"),
     ("\"species;\n\"count\"\n", line_break_on(1)),
   )
-  expect complaint(() => read_proposal(text)).ends_with(ending)
+  expect complaint(() => read_proposal(text)) is some(told) and told.ends_with(ending)
 }
