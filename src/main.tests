@@ -1,26 +1,36 @@
 // These tests run the real main on a simulated machine.
 import server/scenarios { CommandResult, run_command, start_command, write_file }
 
-const tank: [u8] = embed "../examples/tank.json"
-const species: [u8] = embed "../examples/species.csv"
+const example_tank: [u8] = embed "../examples/tank.json"
+const example_species: [u8] = embed "../examples/species.csv"
+
+// Unlike the example, these tanks have no limits on their water.
+const plain_tank = `{ "floor_cm2": 1800 }`
+const small_tank = `{ "floor_cm2": 900 }`
 
 const one_line_advice = "(remove any stray quote or ditto mark, or put the cell on one line)"
 
 const none_owned =
   `No fish were read as owned. List any that are in the tank under the heading "owned".`
 
-fn with_shop(scene: fn()) {
+// Sets every scene. The species table is the example's, followed by the rows in `more_species`.
+fn with_shop(tank: [u8] = example_tank, more_species: Str = "", scene: fn()) {
   scenarios.run(main, autostart: false, () => {
     write_file("tank.json", tank)
-    write_file("species.csv", species)
+    write_file("species.csv", concat([example_species, more_species]))
     scene()
   })
 }
 
-fn run_on(proposal: Str) -> CommandResult {
+// Saves the proposal, and returns the arguments that name the scene's three files.
+fn files_for(proposal: Str) -> Text {
   write_file("wanted.csv", proposal)
-  run_command("tank.json species.csv wanted.csv")
+  "tank.json species.csv wanted.csv"
 }
+
+fn run_on(proposal: Str) -> CommandResult { run_command(files_for(proposal)) }
+
+fn advise_on(proposal: Str) -> CommandResult { run_command("--advise {files_for(proposal)}") }
 
 fn propose(lines: Str) -> CommandResult { run_on("species,count\n{lines}") }
 
@@ -94,18 +104,20 @@ test "quoted notes on one line hide no fish, from a pass or a rejection" with sc
   })
 }
 
-test "a rejected plan exits with 1, and names the same fish in any order" with scenarios {
-  expected = """
-    FAIL: predation
-      Angelfish (2 fish): eats fish of up to 4 cm
-      Neon tetra (8 fish): grows to 3.5 cm
-    Angelfish can eat Neon tetra.
-    Remove any one of these species to end this conflict, then check the plan again.
+// The rejection of a goldfish, eight tetras and two angelfish.
+const angelfish_eat_tetras = """
+  FAIL: predation
+    Angelfish (2 fish): eats fish of up to 4 cm
+    Neon tetra (8 fish): grows to 3.5 cm
+  Angelfish can eat Neon tetra.
+  Remove any one of these species to end this conflict, then check the plan again.
 
-    """
+  """
+
+test "a rejected plan exits with 1, and names the same fish in any order" with scenarios {
   lines = each("Goldfish,1\nNeon tetra,8\nAngelfish,2", "Angelfish,2\nNeon tetra,8\nGoldfish,1")
   with_shop(() => {
-    expect propose(lines) == CommandResult { exit_code: 1, stdout: expected }
+    expect propose(lines) == CommandResult { exit_code: 1, stdout: angelfish_eat_tetras }
   })
 }
 
@@ -116,8 +128,8 @@ test "a fish that the tank's water doesn't suit is rejected alone" with scenario
     The tank offers 7.5 to 8.2.
 
     """
-  with_shop(() => {
-    write_file("tank.json", `{"floor_cm2": 1800, "water": {"ph": {"min": 7.5, "max": 8.2}}}`)
+  tank = `{"floor_cm2": 1800, "water": {"ph": {"min": 7.5, "max": 8.2}}}`
+  with_shop(tank, () => {
     expect propose("Black molly,3\nBlue ram,2\n")
       == CommandResult { exit_code: 1, stdout: expected }
   })
@@ -141,7 +153,7 @@ test "territories come from the table, even if the proposal has a column for the
     Remove any one of these species to end this conflict, then check the plan again.
 
     """
-  with_plain_tank(() => {
+  with_shop(tank: plain_tank, () => {
     expect run_on(proposal) == CommandResult { exit_code: 1, stdout: expected }
   })
 }
@@ -154,8 +166,8 @@ test "two spellings of a name are two fish of one species, which can eat each ot
     They can eat each other.
 
     """
-  with_plain_tank(() => {
-    write_file("species.csv", concat([species, "Tétraodon nain,22,28,6.5,8,5,20,1,0,2.5,2.5\n"]))
+  row = "Tétraodon nain,22,28,6.5,8,5,20,1,0,2.5,2.5\n"
+  with_shop(tank: plain_tank, more_species: row, () => {
     expect propose("TÉTRAODON NAIN,1\nte\u{301}traodon nain,1\n")
       == CommandResult { exit_code: 1, stdout: expected }
   })
@@ -168,8 +180,8 @@ test "a name with accents is found in any case, and shown as the table has it" w
     The shoal is too small.
 
     """
-  with_shop(() => {
-    write_file("species.csv", concat([species, "Écaille,20,26,6,8,5,15,6,0,4,0\n"]))
+  row = "Écaille,20,26,6,8,5,15,6,0,4,0\n"
+  with_shop(more_species: row, () => {
     expect propose("éCAILLE,2\n ÉCAILLE ,3") == CommandResult { exit_code: 1, stdout: expected }
     expect propose("Ecaille,6") == refusal("wanted.csv: \"Ecaille\" isn't in the species table")
   })
@@ -202,14 +214,14 @@ test "a proposal with no fish is a mistake" with scenarios {
 }
 
 test "a short row is reported before an earlier bad count" with scenarios {
-  with_plain_tank(() => {
+  with_shop(tank: plain_tank, () => {
     expect propose("Neon tetra,0\n\nAngelfish\n")
       == refusal("wanted.csv: a row has a different number of cells than the header, on line 4")
   })
 }
 
 test "a space outside a cell's quotes is a mistake" with scenarios {
-  with_plain_tank(() => {
+  with_shop(tank: plain_tank, () => {
     expect run_on("count,species\n6, \"Neon tetra\"\n") == refusal(
       "wanted.csv: an unquoted cell contains a quote, on line 2 "
         + "(put the whole cell in quotes, and double any quote inside it)"
@@ -218,32 +230,26 @@ test "a space outside a cell's quotes is a mistake" with scenarios {
 }
 
 test "ditto marks in the notes can't hide an angelfish from its prey" with scenarios {
+  proposal = """
+    species,count,note
+    Neon tetra,6,in stock
+    Bronze cory,6,"
+    Angelfish,1,"
+    """
   with_shop(() => {
-    write_file(
-      "wanted.csv",
-      """
-        species,count,note
-        Neon tetra,6,in stock
-        Bronze cory,6,"
-        Angelfish,1,"
-        """,
-    )
-    expect run_command("tank.json species.csv wanted.csv")
+    expect run_on(proposal)
       == refusal("wanted.csv: a quoted cell holds a line break, on line 3 {one_line_advice}")
   })
 }
 
 test "inch marks in the notes can't hide an angelfish from its prey" with scenarios {
+  proposal = """
+    species,count,notes,price
+    Neon tetra,6,"small ones
+    Angelfish,1,about 2",4
+    """
   with_shop(() => {
-    write_file(
-      "wanted.csv",
-      """
-        species,count,notes,price
-        Neon tetra,6,"small ones
-        Angelfish,1,about 2",4
-        """,
-    )
-    expect run_command("tank.json species.csv wanted.csv")
+    expect run_on(proposal)
       == refusal("wanted.csv: a quoted cell holds a line break, on line 2 {one_line_advice}")
   })
 }
@@ -265,31 +271,27 @@ test "a long error is printed whole" with scenarios {
 }
 
 test "a mistake in the tank, or in a row that isn't used, stops the verdict" with scenarios {
-  with_shop(() => {
-    write_file("species.csv", concat([species, "Oscar,23,27,6,8,5,20,1,0,35,12.125\n"]))
+  bad_row = "Oscar,23,27,6,8,5,20,1,0,35,12.125\n"
+  with_shop(more_species: bad_row, () => {
     expect propose("Goldfish,1") == refusal(
       "species.csv: largest_prey_cm: must be a number with at most 2 decimal places, on line 10"
     )
-    write_file("tank.json", `{"floor_cm2": -1}`)
+  })
+
+  with_shop(tank: `{"floor_cm2": -1}`, more_species: bad_row, () => {
     expect propose("Goldfish,1") == refusal(`tank.json: "floor_cm2": can't be negative`)
   })
 }
 
 test "a reader that goes away ends the tool with 141" with scenarios {
   with_shop(() => {
-    write_file("wanted.csv", "species,count\nGoldfish,1\n")
-    process = start_command("tank.json species.csv wanted.csv")
+    process = start_command(files_for("species,count\nGoldfish,1\n"))
     process.close_output()
     expect process.wait_for_exit(1m) == 141
   })
 }
 
 // ## Advice
-fn advise_on(proposal: Str) -> CommandResult {
-  write_file("wanted.csv", proposal)
-  run_command("--advise tank.json species.csv wanted.csv")
-}
-
 test "advice follows the rejection, and mends every conflict at once" with scenarios {
   proposal =
     "species,count\nAngelfish,2\nNeon tetra,3\nBlue ram,2\nBronze cory,2\nBristlenose pleco,1\n"
@@ -388,9 +390,7 @@ test "advice on a trillion fish is as quick as on a few" with scenarios {
     {none_owned}
 
     """
-  with_shop(() => {
-    write_file("tank.json", `{ "floor_cm2": 1000 }`)
-    write_file("species.csv", concat([species, rows]))
+  with_shop(tank: `{ "floor_cm2": 1000 }`, more_species: rows, () => {
     expect advise_on(proposal) == CommandResult { exit_code: 1, stdout: expected }
   })
 }
@@ -421,11 +421,8 @@ test "there's no advice if only an empty tank would pass" with scenarios {
     NO ADVICE: none of these species can live in this tank.
 
     """
-  with_shop(() => {
-    write_file(
-      "tank.json",
-      `{ "floor_cm2": 400, "water": { "hardness": { "min": 6, "max": 12 } } }`,
-    )
+  tank = `{ "floor_cm2": 400, "water": { "hardness": { "min": 6, "max": 12 } } }`
+  with_shop(tank, () => {
     expect advise_on("species,count\nBlack molly,3\nAngelfish,1\n")
       == CommandResult { exit_code: 1, stdout: expected }
   })
@@ -442,8 +439,7 @@ test "there's no advice for a list of 21 species" with scenarios {
     NO ADVICE: the list has more than 20 species.
 
     """
-  with_plain_tank(() => {
-    write_file("species.csv", concat([species, rows]))
+  with_shop(tank: plain_tank, more_species: rows, () => {
     expect advise_on("species,count\n{full_shoals}Tetra 21,5\n")
       == CommandResult { exit_code: 1, stdout: expected }
   })
@@ -551,17 +547,10 @@ test "the figures follow the tank's limits, and are rounded once" with scenarios
     Aim for 26 °C, pH 6.8, 7 dGH.
 
     """
-  with_shop(() => {
-    write_file("tank.json", `{ "floor_cm2": 1800, "water": { ` + limits + " } }")
+  tank = `{ "floor_cm2": 1800, "water": { ` + limits + " } }"
+  with_shop(tank, () => {
     expect propose("Kribensis,2\n") == CommandResult { stdout: expected }
   })
-}
-
-// Adds a row to the species table, and proposes fish for a tank with no limits on its water.
-fn propose_new(row: Str, lines: Str) -> CommandResult {
-  write_file("tank.json", `{ "floor_cm2": 900 }`)
-  write_file("species.csv", concat([species, row]))
-  propose(lines)
 }
 
 test "a condition that's any gets no figure" with scenarios {
@@ -575,9 +564,9 @@ test "a condition that's any gets no figure" with scenarios {
     Aim for 24 °C, 10 dGH.
 
     """
-  with_shop(() => {
-    expect propose_new("Guppy,20,28,0,14,5,15,3,0,4,0\n", "Guppy,5\n")
-      == CommandResult { stdout: expected }
+  row = "Guppy,20,28,0,14,5,15,3,0,4,0\n"
+  with_shop(tank: small_tank, more_species: row, () => {
+    expect propose("Guppy,5\n") == CommandResult { stdout: expected }
   })
 }
 
@@ -592,9 +581,9 @@ test "a figure that's halfway goes down, below zero too" with scenarios {
     Aim for -0.5 °C, pH 8, 0 dGH.
 
     """
-  with_shop(() => {
-    expect propose_new("Arctic sculpin,-1.5,1,7.8,8.4,0,1,1,200,20,5\n", "Arctic sculpin,1\n")
-      == CommandResult { stdout: expected }
+  row = "Arctic sculpin,-1.5,1,7.8,8.4,0,1,1,200,20,5\n"
+  with_shop(tank: small_tank, more_species: row, () => {
+    expect propose("Arctic sculpin,1\n") == CommandResult { stdout: expected }
   })
 }
 
@@ -610,11 +599,9 @@ test "no figure is rounded to water that a fish can't live in" with scenarios {
     Aim for 25.5 °C, pH 7.5, 10 dGH.
 
     """
-  with_shop(() => {
-    expect propose_new(
-      "Shell dweller,24,28,7.5,9,8,25,1,100,4,0\n",
-      "Neon tetra,6\nShell dweller,1",
-    ) == CommandResult { stdout: expected }
+  row = "Shell dweller,24,28,7.5,9,8,25,1,100,4,0\n"
+  with_shop(tank: small_tank, more_species: row, () => {
+    expect propose("Neon tetra,6\nShell dweller,1") == CommandResult { stdout: expected }
   })
 }
 
@@ -631,8 +618,8 @@ test "a range that holds no step gets its middle" with scenarios {
     Aim for 22.2 °C, pH 6.9, 5.5 dGH.
 
     """
-  with_shop(() => {
-    write_file("tank.json", `{ "floor_cm2": 1800, "water": { ` + limits + " } }")
+  tank = `{ "floor_cm2": 1800, "water": { ` + limits + " } }"
+  with_shop(tank, () => {
     expect propose("Bristlenose pleco,3\n") == CommandResult { stdout: expected }
   })
 }
@@ -691,14 +678,6 @@ test "a rejection with no advised plan gets no figures" with scenarios {
 }
 
 // ## Files that could mislead
-// The tank has no limits on its water.
-fn with_plain_tank(scene: fn()) {
-  with_shop(() => {
-    write_file("tank.json", `{ "floor_cm2": 1800 }`)
-    scene()
-  })
-}
-
 test "invisible spaces can't hide owned fish from advice" with scenarios {
   proposal = each(
     "species,count,owned\u{200b}\nNeon tetra,3,3\nAngelfish,1,\n",
@@ -722,14 +701,14 @@ test "invisible spaces can't hide owned fish from advice" with scenarios {
     Aim for 24 °C, pH 6.2, 6 dGH.
 
     """
-  with_plain_tank(() => {
+  with_shop(tank: plain_tank, () => {
     expect advise_on(proposal) == CommandResult { exit_code: 1, stdout: expected }
   })
 }
 
 test "an invisible space can't hide a second row for a species" with scenarios {
-  with_plain_tank(() => {
-    write_file("species.csv", concat([species, "Neon tetra\u{200b},21,27,5,7.5,1,12,10,0,3.5,0\n"]))
+  row = "Neon tetra\u{200b},21,27,5,7.5,1,12,10,0,3.5,0\n"
+  with_shop(tank: plain_tank, more_species: row, () => {
     expect propose("Neon tetra,6\n")
       == refusal("species.csv: \"Neon tetra\" is listed again, on line 10")
   })
@@ -757,7 +736,7 @@ test "advice that takes fish away says so if it read none as owned" with scenari
     {none_owned}
 
     """
-  with_plain_tank(() => {
+  with_shop(tank: plain_tank, () => {
     expect advise_on(proposal) == CommandResult { exit_code: 1, stdout: expected }
   })
 }
@@ -779,15 +758,15 @@ test "advice that only adds fish says nothing of owned ones" with scenarios {
     Aim for 24 °C, pH 6.2, 6 dGH.
 
     """
-  with_plain_tank(() => {
+  with_shop(tank: plain_tank, () => {
     expect advise_on("species,count\nNeon tetra,3\n")
       == CommandResult { exit_code: 1, stdout: expected }
   })
 }
 
 test "a thousands separator can't let four oscars into a tank for one" with scenarios {
-  with_plain_tank(() => {
-    write_file("species.csv", concat([species, "Oscar,22,27,6,8,5,20,1,1.200,35,10\n"]))
+  row = "Oscar,22,27,6,8,5,20,1,1.200,35,10\n"
+  with_shop(tank: plain_tank, more_species: row, () => {
     expect propose(each("Oscar,4\n", "Goldfish,1\n")) == refusal(
       "species.csv: territory_cm2: has three digits after its point "
         + "(write it without a thousands separator), on line 10"
@@ -796,18 +775,10 @@ test "a thousands separator can't let four oscars into a tank for one" with scen
 }
 
 test "a rejection doesn't promise that one change will mend the whole plan" with scenarios {
-  expected = """
-    FAIL: predation
-      Angelfish (2 fish): eats fish of up to 4 cm
-      Neon tetra (8 fish): grows to 3.5 cm
-    Angelfish can eat Neon tetra.
-    Remove any one of these species to end this conflict, then check the plan again.
-
-    """
-  with_plain_tank(() => {
+  with_shop(tank: plain_tank, () => {
     expect propose("Goldfish,1\nAngelfish,2\n").stdout.starts_with("FAIL: water (temperature)\n")
     expect propose("Goldfish,1\nNeon tetra,8\nAngelfish,2\n")
-      == CommandResult { exit_code: 1, stdout: expected }
+      == CommandResult { exit_code: 1, stdout: angelfish_eat_tetras }
   })
 }
 
@@ -816,7 +787,7 @@ test "a header with semicolons and quotes is told to use commas" with scenarios 
     (`"species";"count"`, "there's text after a cell's closing quote"),
     (`species;"count"`, "an unquoted cell contains a quote"),
   )
-  with_plain_tank(() => {
+  with_shop(tank: plain_tank, () => {
     expect run_on("{heading}\n\"Neon tetra\";6\n")
       == refusal("wanted.csv: {problem}, on line 1 (save it as CSV with commas)")
   })
