@@ -4,17 +4,18 @@ pub module
 
 part proofs/advice
 
-import ./nearest { Wish, nearest_counts }
-import ./nearness {
+import ./advice_spec {
   adds_no_species, are_good_tankmates, counts_in, distance, fish_moved, floor_taken, is_allowed,
   is_good_count, is_nearer, is_nearest, keeps_owned, respects, shows_owned, species_kept, sums_up,
   waters_meet,
 }
 import ./plans { Group, Plan, ProposalError, Request, asked_for, is_readable, owned_in, rows_named }
 import ./rules { Conflict, Tank, floor_defended, obeys, passes, suits, threatens }
+import ./search { nearest_counts }
 import ./species { HeadCount, Species, SpeciesTable, key_of }
 import ./stocking { check, verdict_ignores_order }
 import ./water { Condition, Water }
+import ./wishes { Wish }
 
 // The search tries sets of species, so each one more would double its time.
 pub const max_species = 20

@@ -5,7 +5,7 @@
 part proofs/harm
 
 import ./advice { advice_ignores_order, advice_is_nearest, advise }
-import ./nearness { respects }
+import ./advice_spec { respects }
 import ./plans { Group, Plan, Request, asked_for, owned_in }
 import ./report { describe, describe_advice }
 import ./rules { Tank, suits }

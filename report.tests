@@ -1,12 +1,12 @@
 import random
 import ./advice { advise }
-import ./nearest { Wish }
 import ./samples {
   ask, defending, draw_tank, draw_wishes, easygoing, medium, proposal_of, range, table_of, wish,
 }
 import ./species { Species, SpeciesTable }
 import ./stocking
 import ./water { Reading }
+import ./wishes { Wish }
 
 fn report_on(wishes: [Wish], tank: Tank = medium) -> Text {
   describe(tank, stocking.check(tank, table_of(wishes), proposal_of(wishes)))

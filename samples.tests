@@ -1,10 +1,10 @@
 // Helpers that several modules' tests share.
 import random
-import ./nearest { Wish }
 import ./plans { Group, Request }
 import ./rules { Tank }
 import ./species { Area, Centimeters, HeadCount, Name, Species, SpeciesTable, SquareCentimeters }
 import ./water { Range, Reading, Water }
+import ./wishes { Wish }
 
 pub const medium = Tank { floor: 1000 }
 

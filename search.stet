@@ -1,26 +1,17 @@
 // Finds the head counts that pass and are nearest to a wish list. It tries each set of species that
 // can live together in their smallest numbers, and then gives the spare floor to more of their
 // fish. That's exponential in the number of species, but doesn't depend on the head counts.
-part proofs/nearest
+// advice_spec.stet says what it has to find.
+part proofs/search
 
-import ./conflicts { can_eat }
-import ./nearness {
+import ./advice_spec {
   are_good_tankmates, distance, fish_moved, floor_taken, has_more_first, is_allowed, is_good_count,
   is_good_so_far, is_nearer, species_kept,
 }
+import ./conflicts { can_eat }
 import ./rules { Tank }
-import ./species { HeadCount, Species }
-
-// All that a proposal says about one species.
-pub data Wish { species: Species, asked: HeadCount, owned: Int } where 0 <= owned <= asked
-
-// The fewest fish that the species can be kept with.
-pub fn Wish.fewest(self) -> HeadCount { max(@species.min_shoal, @owned) }
-
-// The count that it would get if the floor had no limit.
-fn Wish.ideal(self) -> HeadCount {
-  if can_eat(@species, @species) { 1 } else { max(@asked, @fewest()) }
-}
+import ./species { Species }
+import ./wishes { Wish }
 
 // Returns a count for each wish, which is 0 for a species that's left out, or none if no plan keeps
 // the owned fish. `wishes` is in the table's order.

@@ -1,10 +1,11 @@
-// Which plans advice may choose from, and which of two is nearer. This is only for claims. A plan
-// here is a count for each wish, in the table's order, with 0 for a species that's left out.
-import ./nearest { Wish }
+// The specification of advice, and of the search in search.stet: which plans may be chosen, and
+// which of two is nearer. This is only for claims. `counts` is a plan as a count for each wish, in
+// the table's order, with 0 for a species that's left out.
 import ./plans { Request, asked_for, owned_in, rows_named }
 import ./rules { Tank }
 import ./species { Species, SpeciesTable, key_of }
 import ./water { Condition, Water }
+import ./wishes { Wish }
 
 // The plan has every fish that the customer owns, and no species that they didn't ask for.
 pub spec fn respects(plan: [Request], proposal: [Request]) -> Bool {

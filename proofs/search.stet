@@ -1,4 +1,4 @@
-part of nearest
+part of search
 
 // ## Spending the spare floor
 // Each species has no fish, or its fewest.
