@@ -1,4 +1,6 @@
 // Advice for a rejected proposal: the nearest plan that passes, and why each change is needed.
+// search.stet finds the plan. The claims' terms are in advice_spec.stet, except for those that need
+// this module's types, which begin proofs/advice.stet.
 
 pub module
 
@@ -17,7 +19,8 @@ import ./stocking { check, verdict_ignores_order }
 import ./water { Condition, Water }
 import ./wishes { Wish }
 
-// The search tries sets of species, so each one more would double its time.
+// The search tries sets of species, so each one more would double its time. The claims write 20
+// instead, since that's what README.md promises. With this name, they'd hold for any limit.
 pub const max_species = 20
 
 pub type Advice =
@@ -26,8 +29,8 @@ pub type Advice =
   | owned_conflict(Conflict)  // no plan keeps the owned fish, and this is why
   | nothing_fits              // only an empty tank would pass
 
-// `proposal` has a line for each species that's kept, and passes with `water`. Both lists have the
-// table's order and spelling.
+// `proposal` is the advised plan, ready for `stocking.check`. It has a line for each species that's
+// kept, and passes with `water`. Both lists have the table's order and spelling.
 pub data Revision { changes: List<Change>, proposal: List<Request>, water: Water }
 
 // `reason` is the rejection that the advised plan would get with just this species put back.
@@ -162,38 +165,15 @@ fn advice_on(tank: Tank, known: SpeciesTable, wishes: [Wish]) -> Advice {
     return :nothing_fits
   }
 
-  proposal = proposal_for(wishes, counts)
-  prove counts_in(proposal, wishes) == counts
-  proof check_agrees(tank, known, wishes, counts, proposal)
-  :accepted(pass) = check(tank, known, proposal) else panic("the nearest plan passes")
-  :revise(Revision { changes: changes(tank, known, wishes, counts), proposal, water: pass.water })
-}
-
-// `rival` passes, keeps the owned fish and adds no species.
-spec fn stands_against(advice: Advice, rival: [Request], wishes: [Wish]) -> Bool {
-  match advice {
-    :revise(revision) =>
-      not is_nearer(counts_in(rival, wishes), counts_in(revision.proposal, wishes), wishes)
-    :nothing_fits => rival.is_empty()
-    :too_many_species | :owned_conflict(_) => false
-  }
-}
-
-// There's a change for just the species whose counts aren't those asked for, with both numbers.
-spec fn lists_changes(listed: [Change], wishes: [Wish], counts: [Int]) -> Bool {
-  counts.size <= wishes.size
-    and (every change in listed {
-      any at in 0..counts.size {
-        change.species == wishes[at].species
-          and change.from == wishes[at].asked
-          and change.to == counts[at]
-          and change.from != change.to
-      }
-    })
-    and every at in 0..counts.size {
-      counts[at] == wishes[at].asked
-        or any change in listed { change.species == wishes[at].species }
-    }
+  advised = write_out(wishes, counts)
+  prove counts_in(advised, wishes) == counts
+  proof check_agrees(tank, known, wishes, counts, advised)
+  :accepted(pass) = check(tank, known, advised) else panic("the nearest plan passes")
+  :revise(Revision {
+    changes: changes(tank, known, wishes, counts),
+    proposal: advised,
+    water: pass.water,
+  })
 }
 
 fn changes(tank: Tank, known: SpeciesTable, wishes: [Wish], counts: [Int]) -> List<Change> {
@@ -217,7 +197,7 @@ fn changes(tank: Tank, known: SpeciesTable, wishes: [Wish], counts: [Int]) -> Li
 }
 
 // Writes out the plan that has these counts, with no line for a species that's left out.
-fn proposal_for(wishes: [Wish], counts: [Int]) -> List<Request> {
+fn write_out(wishes: [Wish], counts: [Int]) -> List<Request> {
   proved require counts.size == wishes.size, wishes.all_distinct(wish => key_of(wish.species.name))
   proved require every at in 0..wishes.size { counts[at] >= wishes[at].owned }
   claim never panics
@@ -244,8 +224,8 @@ fn rejection(tank: Tank, known: SpeciesTable, wishes: [Wish], counts: [Int]) -> 
   claim never panics
   claim succeeds
 
-  proposal = proposal_for(wishes, counts)
-  proof check_agrees(tank, known, wishes, counts, proposal)
-  :rejected(conflict) = check(tank, known, proposal) else panic("the search missed a plan")
+  lines = write_out(wishes, counts)
+  proof check_agrees(tank, known, wishes, counts, lines)
+  :rejected(conflict) = check(tank, known, lines) else panic("the search missed a plan")
   conflict
 }

@@ -41,6 +41,9 @@ type Search { tank: Tank, wishes: [Wish], smallest_first: List<Int> }
 // left, in hundredths of a square centimeter.
 data Candidate { counts: List<Int>, kept: Int, moved: i128, free: Int } where moved >= 0
 
+// The tuples are compared from the left, which gives README.md's order of plans: the most species
+// kept, the fewest fish moved, the least floor defended (so the most that's free), and then more
+// fish of the first species on which they differ.
 fn Candidate.beats(self, other: Candidate) -> Bool {
   claim never panics
 
@@ -64,6 +67,8 @@ fn Search.explore(self, chosen: [Int], free: Int, edit best: Candidate?) {
     }
   }
 
+  // Species kept come first, so this branch can't win if it would trail the leader even with every
+  // species that's still undecided. One that could tie goes on, since it may win on the rest.
   most_kept = @wishes.size - chosen.count(count => count == 0)
   proof kept_at_most(chosen)
   if best is some(leader) and most_kept < leader.kept { return }

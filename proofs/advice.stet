@@ -1,5 +1,35 @@
 part of advice
 
+// ## What the claims say about advice
+// `rival`, which passes, keeps the owned fish and adds no species, doesn't show the advice to be
+// wrong.
+spec fn stands_against(advice: Advice, rival: [Request], wishes: [Wish]) -> Bool {
+  match advice {
+    :revise(revision) =>
+      not is_nearer(counts_in(rival, wishes), counts_in(revision.proposal, wishes), wishes)
+    :nothing_fits => rival.is_empty()
+    :too_many_species | :owned_conflict(_) => false
+  }
+}
+
+// There's a change for just the species whose counts aren't those asked for, with both numbers.
+spec fn lists_changes(listed: [Change], wishes: [Wish], counts: [Int]) -> Bool {
+  counts.size <= wishes.size
+    and (every change in listed {
+      any at in 0..counts.size {
+        change.species == wishes[at].species
+          and change.from == wishes[at].asked
+          and change.to == counts[at]
+          and change.from != change.to
+      }
+    })
+    and every at in 0..counts.size {
+      counts[at] == wishes[at].asked
+        or any change in listed { change.species == wishes[at].species }
+    }
+}
+
+// ## Steps of the proofs
 // The wishes are for rows of the table, and no two for the same one.
 spec fn are_rows(wishes: [Wish], known: SpeciesTable) -> Bool {
   wishes.all_distinct(wish => key_of(wish.species.name))
