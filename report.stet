@@ -5,7 +5,7 @@ pub module
 import printf
 import ./advice { Advice, Change, Revision, max_species }
 import ./conflicts { floor_needed }
-import ./plans { Group, Request }
+import ./plans { Group }
 import ./rules { Conflict, Rule, Tank }
 import ./stocking { Pass, Verdict }
 import ./water { Condition, Range, Water }
@@ -35,62 +35,14 @@ fn text_of(lines: List<Text>) -> Text {
   lines.map(line => printf.replace_control_chars(line) + "\n").join("")
 }
 
+// ## Passes
 fn accepted_lines(pass: Pass) -> List<Text> {
   ["PASS: these fish can share the tank."]
-    + pass.groups.map(group => "  {group_text(group)}")
+    + pass.groups.map(group => "  {fish_text(group.species.name, group.count)}")
     + water_lines(pass.water)
 }
 
-fn water_lines(water: Water) -> List<Text> {
-  ["Keep the water at:"]
-    + Condition.all.map(condition => "  {label(condition)}: {range_text(water, condition)}")
-    + aim_lines(water)
-}
-
-// There's no line if nothing is limited.
-fn aim_lines(water: Water) -> List<Text> {
-  limited = Condition.all.filter(condition => not is_any(water, condition))
-  if limited.is_empty() { return [] }
-  ["Aim for {limited.map(condition => aim_text(water, condition)).join(", ")}."]
-}
-
-fn aim_text(water: Water, condition: Condition) -> Text {
-  figure = number(water.aim(condition).units)
-  if condition == :ph { "{label(condition)} {figure}" } else { "{figure}{unit(condition)}" }
-}
-
-fn revision_lines(revision: Revision) -> List<Text> {
-  ["ADVICE: make these changes."]
-    + revision.changes.map(change => "  {change_text(change)}")
-    + ["Then these fish can share the tank:"]
-    + revision.proposal.map(request => "  {request_text(request)}")
-    + water_lines(revision.water)
-    + none_owned_lines(revision)
-}
-
-// Owned fish that are listed under another heading aren't read, so advice may take them away.
-fn none_owned_lines(revision: Revision) -> List<Text> {
-  takes_fish = revision.changes.any(change => change.to < change.from)
-  if not takes_fish or revision.proposal.any(request => request.owned > 0) { return [] }
-  ["No fish were read as owned. List any that are in the tank under the heading \"owned\"."]
-}
-
-fn change_text(change: Change) -> Text {
-  name = change.species.name
-  others = change.reason.groups.filter(group => group.species.name != name)
-  "{name}, from {change.from} to {change.to}: {reason_text(change.reason.rule, others)}"
-}
-
-fn reason_text(rule: Rule, named: [Group]) -> Text {
-  if named.is_empty() { return rule_name(rule) }
-  "{rule_name(rule)}, with {named.map(group => group.species.name).join(", ")}"
-}
-
-fn request_text(request: Request) -> Text {
-  owned = if request.owned > 0 { ", {request.owned} owned" } else { "" }
-  "{request.species} ({request.count} fish{owned})"
-}
-
+// ## Rejections
 fn rejected_lines(tank: Tank, conflict: Conflict) -> List<Text> {
   groups = conflict.groups
   var lines: List<Text> = ["FAIL: {rule_name(conflict.rule)}"]
@@ -101,10 +53,11 @@ fn rejected_lines(tank: Tank, conflict: Conflict) -> List<Text> {
       :shoal => "needs a shoal of at least {species.min_shoal}"
       :territory =>
         "defends {area(species.territory.units)} each, {area(floor_needed(group))} in all"
+      // A Conflict lists the eater and then its prey. A lone species is both.
       :predation => predation_fact(group, is_eater: at == 0, is_prey: at == groups.size - 1)
     }
 
-    lines.push("  {group_text(group)}: {fact}")
+    lines.push("  {fish_text(group.species.name, group.count)}: {fact}")
   }
 
   lines.push(summary(tank, conflict))
@@ -114,8 +67,6 @@ fn rejected_lines(tank: Tank, conflict: Conflict) -> List<Text> {
 
   lines
 }
-
-fn group_text(group: Group) -> Text { "{group.species.name} ({group.count} fish)" }
 
 fn predation_fact(group: Group, is_eater: Bool, is_prey: Bool) -> Text {
   eats = "eats fish of up to {number(group.species.largest_prey.units)} cm"
@@ -144,6 +95,64 @@ fn rule_name(rule: Rule) -> Text {
   }
 }
 
+// ## Advice
+fn revision_lines(revision: Revision) -> List<Text> {
+  ["ADVICE: make these changes."]
+    + revision.changes.map(change => "  {change_text(change)}")
+    + ["Then these fish can share the tank:"]
+    + revision.proposal.map(line => "  {fish_text(line.species, line.count, line.owned)}")
+    + water_lines(revision.water)
+    + none_owned_lines(revision)
+}
+
+fn change_text(change: Change) -> Text {
+  name = change.species.name
+  others = change.reason.groups.filter(group => group.species.name != name)
+  "{name}, from {change.from} to {change.to}: {reason_text(change.reason.rule, others)}"
+}
+
+fn reason_text(rule: Rule, named: [Group]) -> Text {
+  if named.is_empty() { return rule_name(rule) }
+  "{rule_name(rule)}, with {named.map(group => group.species.name).join(", ")}"
+}
+
+// Owned fish that are listed under another heading aren't read, so advice may take them away.
+fn none_owned_lines(revision: Revision) -> List<Text> {
+  takes_fish = revision.changes.any(change => change.to < change.from)
+  if not takes_fish or revision.proposal.any(request => request.owned > 0) { return [] }
+  ["No fish were read as owned. List any that are in the tank under the heading \"owned\"."]
+}
+
+// ## Water
+fn water_lines(water: Water) -> List<Text> {
+  ["Keep the water at:"]
+    + Condition.all.map(condition => "  {label(condition)}: {range_text(water, condition)}")
+    + aim_lines(water)
+}
+
+fn range_text(water: Water, condition: Condition) -> Text {
+  if is_any(water, condition) { return "any" }
+  range = water.range(condition)
+  if range.min == range.max { return "exactly {number(range.min.units)}{unit(condition)}" }
+  "{number(range.min.units)} to {number(range.max.units)}{unit(condition)}"
+}
+
+// There's no line if nothing is limited.
+fn aim_lines(water: Water) -> List<Text> {
+  limited = Condition.all.filter(condition => not is_any(water, condition))
+  if limited.is_empty() { return [] }
+  ["Aim for {limited.map(condition => aim_text(water, condition)).join(", ")}."]
+}
+
+fn aim_text(water: Water, condition: Condition) -> Text {
+  figure = number(water.aim(condition).units)
+  if condition == :ph { "{label(condition)} {figure}" } else { "{figure}{unit(condition)}" }
+}
+
+fn is_any(water: Water, condition: Condition) -> Bool {
+  water.range(condition) == Water {}.range(condition)
+}
+
 table label(condition: Condition) -> Str {
   :temperature => "temperature"
   :ph          => "pH"
@@ -156,15 +165,9 @@ table unit(condition: Condition) -> Str {
   :hardness    => " dGH"
 }
 
-fn is_any(water: Water, condition: Condition) -> Bool {
-  water.range(condition) == Water {}.range(condition)
-}
-
-fn range_text(water: Water, condition: Condition) -> Text {
-  if is_any(water, condition) { return "any" }
-  range = water.range(condition)
-  if range.min == range.max { return "exactly {number(range.min.units)}{unit(condition)}" }
-  "{number(range.min.units)} to {number(range.max.units)}{unit(condition)}"
+// ## Fish and numbers
+fn fish_text(name: Str, count: Int, owned: Int = 0) -> Text {
+  if owned > 0 { "{name} ({count} fish, {owned} owned)" } else { "{name} ({count} fish)" }
 }
 
 fn area(hundredths: i128) -> Text { "{number(hundredths)} cm²" }

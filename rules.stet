@@ -15,7 +15,8 @@ Tank is Json { floor as "floor_cm2" }
 pub type Rule = water(Condition) | shoal | territory | predation
 
 // Some groups that break a rule with nobody else in the tank, and that pass without any one of
-// them.
+// them. For predation, the eater comes first and its prey second, or there's just one group, whose
+// fish can eat each other.
 pub data Conflict { rule: Rule, groups: List<Group> }
 
 pub spec fn suits(tank: Tank, groups: [Group], condition: Condition, reading: Reading) -> Bool {
