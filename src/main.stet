@@ -4,10 +4,13 @@
 import cli
 import io
 import system
-import ../advice
+import ../advice { Advice }
 import ../formats { FormatError }
+import ../plans { ProposalError, Request }
 import ../report
-import ../stocking
+import ../rules { Tank }
+import ../species { SpeciesTable }
+import ../stocking { Verdict }
 
 // Checks whether the proposed fish can share a tank. Exits with 0 if they can, and 1 if they can't.
 data Options {
@@ -25,9 +28,35 @@ Options is cli.Cli { tank as "TANK", species as "SPECIES", proposal as "PROPOSAL
 // The ways that a run can end with no verdict. Each holds the message for the user.
 type Failure = bad_input(Text) | output_lost(Text)
 
+fn mistake_in(file: cli.File, message: Str) -> Failure { :bad_input("{file.path()}: {message}") }
+
 fn load<T: Owned>(file: cli.File, parse: fn(Str) -> T fails FormatError) -> T {
+  // An error from io already names the file.
   text = io.read_text(file.path()) catch e { fail Failure.bad_input(e.unquoted()) }
-  parse(text) catch e { fail Failure.bad_input("{file.path()}: {e}") }
+  parse(text) catch e { fail mistake_in(file, "{e}") }
+}
+
+fn load_proposal(
+  file: cli.File,
+  parse: fn(Str) -> List<Request> fails FormatError,
+) -> List<Request> {
+  proposal = load(file, parse)
+  if proposal.is_empty() {
+    fail mistake_in(file, "there are no fish (put each species on its own line, under the header)")
+  }
+
+  proposal
+}
+
+// Reads the proposal, and returns its verdict and any advice. Only advice reads the column `owned`.
+fn answer_proposal(options: Options, tank: Tank, known: SpeciesTable) -> (Verdict, Advice?) {
+  if options.advise {
+    proposal = load_proposal(options.proposal, formats.read_proposal_with_owned)
+    (stocking.check(tank, known, proposal), advice.advise(tank, known, proposal))
+  } else {
+    proposal = load_proposal(options.proposal, formats.read_proposal)
+    (stocking.check(tank, known, proposal), none)
+  }
 }
 
 // Returns true if the plan passes.
@@ -63,24 +92,8 @@ fn run(options: Options) -> Bool {
 
   tank = load(options.tank, formats.read_tank)
   known = load(options.species, formats.read_species)
-  proposal = if options.advise {
-    load(options.proposal, formats.read_proposal_with_owned)
-  } else {
-    load(options.proposal, formats.read_proposal)
-  }
-
-  if proposal.is_empty() {
-    fail Failure.bad_input(
-      "{options.proposal.path()}: there are no fish "
-        + "(put each species on its own line, under the header)"
-    )
-  }
-
-  (verdict, offered) = (
-    stocking.check(tank, known, proposal),
-    if options.advise { advice.advise(tank, known, proposal) } else { none },
-  ) catch e {
-    fail Failure.bad_input("{options.proposal.path()}: {e}")
+  (verdict, offered) = answer_proposal(options, tank, known) catch ProposalError(e) {
+    fail mistake_in(options.proposal, "{e}")
   }
 
   var text = report.describe(tank, verdict)
